@@ -1,0 +1,13 @@
+# Notes
+
+## Open questions
+- **What can an unknown field hold?** SPEC.md gives no list of each field's values, so it can hold any text, including one that nobody has named yet. No list of acceptable values makes it a certain match, and ruling values out never leaves it empty. A field with a fixed vocabulary should be stored as one of that whole vocabulary.
+- **Are fields declared?** No. A field that a record doesn't mention is unknown, even if no record mentions it. So a misspelled field in a query isn't refused, and shows up as an unsettled field of each match.
+- **Which fields "would have to be settled"?** Every queried field that still has both an acceptable and an unacceptable option. All of them have to turn out well for the match to become certain, though one that turns out badly is enough to exclude it.
+
+## Rules that must always hold
+1. A match is certain exactly when every possibility satisfies my query, and possible when only some do. No match is missed or listed twice.
+2. A possible match lists exactly the fields that I'd have to settle to decide it.
+3. Narrowing a record never undoes a certain match or revives an excluded one.
+4. A narrowing is refused exactly when it would leave a field with no options, and a refusal changes nothing.
+5. A narrowing drops just the options that my evidence rules out, and changing one record never changes another.
