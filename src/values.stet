@@ -1,0 +1,81 @@
+// Sets of values, for what a field may hold and for what a query accepts.
+
+// Either the listed values, or every value but those. Intersecting two of these gives another, so
+// no evidence is ever approximated.
+pub type Values = one_of(Set<Text>) | none_of(Set<Text>)
+
+// What an unknown field may hold.
+pub const anything: Values = :none_of(Set())
+
+// The meaning of a set, which all the claims build on. There are always more values than the ones
+// that have been named, and `none` stands for one of those others.
+pub spec fn Values.allows(self, value: Text?) -> Bool {
+  match self {
+    :one_of(listed) => value is some(name) and listed.has(name)
+    :none_of(ruled_out) => not (value is some(name) and ruled_out.has(name))
+  }
+}
+
+pub fn Values.has(self, value: Str) -> Bool {
+  claim result == @allows(value)
+
+  match self {
+    :one_of(listed) => listed.has(value)
+    :none_of(ruled_out) => not ruled_out.has(value)
+  }
+}
+
+// Whether some value is in both sets.
+pub fn Values.overlaps(self, other: Values) -> Bool {
+  claim result == any value: Text? { @allows(value) and other.allows(value) }
+
+  proof witnesses(self)
+  proof witnesses(other)
+  match (self, other) {
+    (:one_of(ours), :one_of(theirs)) => ours.has_any(theirs)
+    (:one_of(listed), :none_of(ruled_out)) => not ruled_out.has_all(listed)
+    (:none_of(ruled_out), :one_of(listed)) => not ruled_out.has_all(listed)
+    (:none_of(_), :none_of(_)) => true
+  }
+}
+
+// Whether every value in this set is also in the other.
+pub fn Values.is_within(self, other: Values) -> Bool {
+  claim result == every value: Text? { not @allows(value) or other.allows(value) }
+
+  proof witnesses(self)
+  proof witnesses(other)
+  match (self, other) {
+    (:one_of(ours), :one_of(theirs)) => theirs.has_all(ours)
+    (:one_of(listed), :none_of(ruled_out)) => not ruled_out.has_any(listed)
+    (:none_of(_), :one_of(_)) => false
+    (:none_of(ours), :none_of(theirs)) => ours.has_all(theirs)
+  }
+}
+
+// Keeps only the values that are also in the other set.
+pub fn Values.restrict(edit self, other: Values) {
+  claim every value: Text? {
+    @allows(value) == ((old self).allows(value) and other.allows(value))
+  }
+
+  match edit self {
+    :one_of(listed) => listed.retain(value => other.has(value))
+    :none_of(ruled_out) => match other {
+      :one_of(listed) => self = :one_of(listed.difference(ruled_out))
+      :none_of(more) => ruled_out.add_all(more)
+    }
+  }
+}
+
+// Names the values that can show how two sets differ, so that the prover tries them.
+proof fn witnesses(values: Values) {
+  claim values.allows(none) == (values is :none_of(_))
+  claim if values is :one_of(listed) {
+    every name in listed { values.allows(name) }
+  }
+
+  claim if values is :none_of(ruled_out) {
+    every name in ruled_out { not values.allows(name) }
+  }
+}
