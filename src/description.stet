@@ -1,0 +1,58 @@
+// A set of values for each field. It's the working form of records, evidence and queries alike.
+
+import ./condition { Condition, accepts }
+import ./values { Values, anything }
+
+// A field that has no entry may hold anything.
+pub type Description { pub readonly fields: Map<Text, Values> }
+
+// Combines the conditions on each field. Judging them one by one would be wrong, since two
+// conditions can each fit a field and still leave it nothing together.
+pub fn Description.of(conditions: [Condition]) -> Description {
+  claim result.means(conditions)
+
+  var description = Description { fields: Map() }
+  for at, condition in conditions {
+    invariant description.means(conditions[..at])
+
+    description.restrict(condition.field, condition.values)
+  }
+
+  description
+}
+
+pub fn Description.get(self, field: Str) -> read Values { @fields.get(field) else anything }
+
+// Keeps only those of a field's values that are also in the given set.
+pub fn Description.restrict(edit self, field: Str, values: Values) {
+  claim every value: Text? {
+    @get(field).allows(value) == ((old self).get(field).allows(value) and values.allows(value))
+  }
+
+  claim every other: Text {
+    other == field or identical(@get(other), (old self).get(other))
+  }
+
+  if anything.is_within(values) { return }  // An unknown field needs no entry.
+  @fields.get_or_insert(field, anything).restrict(values)
+}
+
+// Returns the first of the other's fields in which the two have no value in common.
+pub fn Description.conflict_with(self, other: Description) -> Str? {
+  claim if result is some(field) { not @get(field).overlaps(other.get(field)) }
+  claim (result is none) == every field, values in other.fields { @get(field).overlaps(values) }
+
+  for field, values in other.fields {
+    if not @get(field).overlaps(values) { return field }
+  }
+
+  none
+}
+
+pub spec fn Description.means(self, conditions: [Condition]) -> Bool {
+  every field: Text {
+    every value: Text? {
+      @get(field).allows(value) == accepts(conditions, field, value)
+    }
+  }
+}
