@@ -56,3 +56,24 @@ pub spec fn Description.means(self, conditions: [Condition]) -> Bool {
     }
   }
 }
+
+// Whether every field has at least one option, as a stored record's do.
+pub spec fn Description.has_options(self) -> Bool {
+  every field: Text {
+    any value: Text? { @get(field).allows(value) }
+  }
+}
+
+// Whether the field has an option that the conditions accept.
+pub spec fn Description.can_pass(self, conditions: [Condition], field: Text) -> Bool {
+  any value: Text? {
+    @get(field).allows(value) and accepts(conditions, field, value)
+  }
+}
+
+// Whether the field has an option that the conditions don't accept.
+pub spec fn Description.can_fail(self, conditions: [Condition], field: Text) -> Bool {
+  any value: Text? {
+    @get(field).allows(value) and not accepts(conditions, field, value)
+  }
+}
