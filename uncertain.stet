@@ -5,11 +5,12 @@
 
 pub module
 
-import ./src/condition
-import ./src/values
+import ./src/condition { accepts }
+import ./src/description { Description }
+import ./src/values as value_sets
 
 // A set of values: `:one_of(set)`, or `:none_of(set)` for every value but those.
-pub type Values = values.Values
+pub type Values = value_sets.Values
 
 // Says that the value of `field` is in `values`.
 pub type Condition = condition.Condition
@@ -47,4 +48,119 @@ pub fn unknown(field: Str) -> Condition {
   claim every value: Text? { result.values.allows(value) }
 
   none_of(field, [])
+}
+
+pub data DuplicateId { id: Text }
+pub data NoSuchRecord { id: Text }
+pub data NoOptionsLeft { id: Text, field: Text }
+
+DuplicateId is Shown {
+  fn text(self) -> LogLine { "there's already a record {@id}" }
+}
+
+NoSuchRecord is Shown {
+  fn text(self) -> LogLine { "there's no record {@id}" }
+}
+
+NoOptionsLeft is Shown {
+  fn text(self) -> LogLine { "field {@field} of record {@id} would have no options left" }
+}
+
+// Holds records, each under an id that the caller chooses.
+pub type Index { records: Map<Text, Description> }
+  claim every _, record in @records { record.has_options() }
+
+pub fn Index.new() -> Index {
+  claim every id: Text { not result.has(id) }
+
+  Index { records: Map() }
+}
+
+pub fn Index.size(self) -> Size { @records.size }
+
+pub fn Index.has(self, id: Str) -> Bool { @records.has(id) }
+
+// Returns the id of every record, in ascending order.
+pub fn Index.ids(self) -> List<Text> { @records.keys().sorted() }
+
+// Returns the values that a record's field may still hold, or none if there's no such record.
+pub fn Index.options(self, id: Str, field: Str) -> read Values? {
+  claim (result is not none) == @has(id)
+  claim if result is some(values) {
+    every value: Text? { values.allows(value) == @allows(id, field, value) }
+  }
+
+  (try @records.get(id)).get(field)
+}
+
+// Returns all that's known of a record, in a form that `add` takes back. Unknown fields are left
+// out.
+pub fn Index.get(self, id: Str) -> List<Condition>? {
+  (try @records.get(id)).fields.map((field, values) => Condition { field, values })
+}
+
+// Stores a new record. The fields that its facts don't mention are unknown.
+pub fn Index.add(edit self, id: Str, facts: [Condition]) fails DuplicateId | NoOptionsLeft {
+  claim succeeds
+    == (not (old self).has(id) and every field: Text {
+      any value: Text? { accepts(facts, field, value) }
+    })
+
+  claim if fails { identical(self, old self) }
+  claim if succeeds {
+    every field: Text {
+      every value: Text? { @allows(id, field, value) == accepts(facts, field, value) }
+    }
+  }
+
+  claim @is_same_except(id, old self)
+
+  // Replacing the record could undo a certain match, so that takes a `remove` first.
+  if @has(id) { fail DuplicateId { id } }
+  record = Description.of(facts)
+  if Description.of([]).conflict_with(record) is some(field) { fail NoOptionsLeft { id, field } }
+
+  @records[id] = record
+}
+
+// Drops the options that the evidence rules out. If that would leave a field with none, it refuses
+// all of the evidence.
+pub fn Index.narrow(edit self, id: Str, evidence: [Condition]) fails NoSuchRecord | NoOptionsLeft {
+  claim succeeds == every field: Text {
+    any value: Text? {
+      (old self).allows(id, field, value) and accepts(evidence, field, value)
+    }
+  }
+
+  claim if fails { identical(self, old self) }
+  claim if succeeds {
+    every field: Text {
+      every value: Text? {
+        @allows(id, field, value)
+          == ((old self).allows(id, field, value) and accepts(evidence, field, value))
+      }
+    }
+  }
+
+  claim @is_same_except(id, old self)
+
+  row = @records.position(id) else fail NoSuchRecord { id }
+  limits = Description.of(evidence)
+  if @records.value_at(row).conflict_with(limits) is some(field) {
+    fail NoOptionsLeft { id, field }
+  }
+
+  @records.value_at(row).narrow(limits)
+}
+
+// Whether the record exists, and its field may hold this value.
+pub spec fn Index.allows(self, id: Text, field: Text, value: Text?) -> Bool {
+  @records.get(id) is some(record) and record.get(field).allows(value)
+}
+
+// Whether the two indexes have the same records, apart from this one.
+pub spec fn Index.is_same_except(self, id: Text, before: Index) -> Bool {
+  every other: Text {
+    other == id or identical(@records.get(other), before.records.get(other))
+  }
 }

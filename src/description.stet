@@ -23,8 +23,30 @@ pub fn Description.of(conditions: [Condition]) -> Description {
 
 pub fn Description.get(self, field: Str) -> read Values { @fields.get(field) else anything }
 
+// Keeps only the values that the other description also has.
+pub fn Description.narrow(edit self, other: Description) {
+  claim every field: Text {
+    every value: Text? {
+      @get(field).allows(value)
+        == ((old self).get(field).allows(value) and other.get(field).allows(value))
+    }
+  }
+
+  for name, values in other.fields {
+    invariant every field: Text {
+      every value: Text? {
+        @get(field).allows(value)
+          == ((old self).get(field).allows(value)
+            and (_rest.has(field) or other.get(field).allows(value)))
+      }
+    }
+
+    @restrict(name, values)
+  }
+}
+
 // Keeps only those of a field's values that are also in the given set.
-pub fn Description.restrict(edit self, field: Str, values: Values) {
+fn Description.restrict(edit self, field: Str, values: Values) {
   claim every value: Text? {
     @get(field).allows(value) == ((old self).get(field).allows(value) and values.allows(value))
   }

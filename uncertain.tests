@@ -1,0 +1,51 @@
+fn museum() -> Index {
+  var index = Index.new()
+  index.add("pot", [one_of("region", ["Attica", "Corinth"]), unknown("material")])
+  index.add("helmet", [exactly("region", "Corinth"), exactly("material", "bronze")])
+  index.add("cup", [exactly("region", "Attica"), exactly("material", "clay")])
+  index
+}
+
+test "a stored record can be read back" {
+  index = museum()
+  expect index.size() == 3 and index.ids() == ["cup", "helmet", "pot"]
+  expect index.get("pot") == [one_of("region", ["Attica", "Corinth"])]
+  expect index.options("cup", "material") == :one_of(Set.of(["clay"]))
+  expect index.options("pot", "material") == :none_of(Set())
+  expect index.get("urn") is none and index.options("urn", "region") is none
+}
+
+test "a record is refused if its id is taken or its facts contradict each other" {
+  var index = museum()
+  expect index.add("pot", []) fails DuplicateId { id: "pot" }
+  expect index.add("urn", [one_of("age", [])]) fails NoOptionsLeft { id: "urn", field: "age" }
+  expect index.add("urn", [exactly("age", "old"), none_of("age", ["old"])]) fails NoOptionsLeft {
+    id: "urn",
+    field: "age",
+  }
+
+  expect index.records == museum().records
+}
+
+test "evidence drops options, and never adds one" {
+  var index = museum()
+  index.narrow("pot", [one_of("region", ["Corinth", "Crete"]), none_of("material", ["gold"])])
+  expect index.get("pot") == [exactly("region", "Corinth"), none_of("material", ["gold"])]
+
+  index.narrow("pot", [one_of("material", ["gold", "clay"]), unknown("region")])
+  expect index.get("pot") == [exactly("region", "Corinth"), exactly("material", "clay")]
+}
+
+test "a refused narrowing changes nothing, even in the fields that it fits" {
+  var index = museum()
+  evidence = [exactly("material", "clay"), none_of("region", ["Attica", "Corinth"])]
+  expect index.narrow("pot", evidence) fails NoOptionsLeft { id: "pot", field: "region" }
+  expect index.narrow("urn", []) fails NoSuchRecord { id: "urn" }
+  expect index.records == museum().records
+}
+
+expect "{DuplicateId { id: "pot" }}" == "there's already a record pot"
+expect "{NoSuchRecord { id: "urn" }}" == "there's no record urn"
+
+expect "{NoOptionsLeft { id: "pot", field: "age" }}"
+  == "field age of record pot would have no options left"
