@@ -7,6 +7,7 @@ pub module
 
 import ./src/condition { accepts }
 import ./src/description { Description }
+import ./src/query as queries { Query }
 import ./src/values as value_sets
 
 // A set of values: `:one_of(set)`, or `:none_of(set)` for every value but those.
@@ -49,6 +50,13 @@ pub fn unknown(field: Str) -> Condition {
 
   none_of(field, [])
 }
+
+// What a search found. Both lists are in ascending order of id.
+pub data Matches { certain: List<Text>, possible: List<PossibleMatch> }
+
+// `unsettled` has the fields that would have to be settled to decide the match, in the query's
+// order.
+pub data PossibleMatch { id: Text, unsettled: List<Text> }
 
 pub data DuplicateId { id: Text }
 pub data NoSuchRecord { id: Text }
@@ -96,7 +104,8 @@ pub fn Index.options(self, id: Str, field: Str) -> read Values? {
 // Returns all that's known of a record, in a form that `add` takes back. Unknown fields are left
 // out.
 pub fn Index.get(self, id: Str) -> List<Condition>? {
-  (try @records.get(id)).fields.map((field, values) => Condition { field, values })
+  facts = (try @records.get(id)).fields.map((field, values) => Condition { field, values })
+  facts.filter(fact => fact.values != value_sets.anything)
 }
 
 // Stores a new record. The fields that its facts don't mention are unknown.
@@ -151,6 +160,64 @@ pub fn Index.narrow(edit self, id: Str, evidence: [Condition]) fails NoSuchRecor
   }
 
   @records.value_at(row).narrow(limits)
+}
+
+// Finds the records that meet all the conditions however their fields turn out, and those that
+// meet them in only some cases.
+pub fn Index.search(self, conditions: [Condition]) -> Matches {
+  claim every id: Text { result.certain.has(id) == @is_certain(id, conditions) }
+  claim every id: Text { result.has_possible(id) == @is_possible(id, conditions) }
+  claim every found in result.possible { @are_unsettled(found.id, found.unsettled, conditions) }
+  claim result.certain.all_distinct(id => id) and result.possible.all_distinct(found => found.id)
+
+  query = Query(conditions)
+  var matches = Matches { certain: [], possible: [] }
+  for id, record in @records {
+    invariant every other: Text {
+      matches.certain.has(other) == (not _rest.has(other) and @is_certain(other, conditions))
+    }
+
+    invariant every other: Text {
+      matches.has_possible(other) == (not _rest.has(other) and @is_possible(other, conditions))
+    }
+
+    invariant every found in matches.possible {
+      @are_unsettled(found.id, found.unsettled, conditions)
+    }
+
+    invariant matches.certain.all_distinct(other => other)
+      and matches.possible.all_distinct(found => found.id)
+
+    match query.judge(record) {
+      :certain => matches.certain.push(id)
+      :possible(unsettled) => matches.possible.push(PossibleMatch { id, unsettled })
+      :excluded => {}
+    }
+  }
+
+  matches.certain.sort()
+  matches.possible.sort_by(found => found.id[..])
+  matches
+}
+
+// The claims above are written in terms of these definitions, which are never compiled.
+
+pub spec fn Matches.has_possible(self, id: Text) -> Bool {
+  any found in @possible { found.id == id }
+}
+
+pub spec fn Index.is_certain(self, id: Text, conditions: [Condition]) -> Bool {
+  @records.get(id) is some(record) and queries.is_certain(record, conditions)
+}
+
+pub spec fn Index.is_possible(self, id: Text, conditions: [Condition]) -> Bool {
+  @records.get(id) is some(record)
+    and not queries.is_certain(record, conditions)
+    and not queries.is_excluded(record, conditions)
+}
+
+pub spec fn Index.are_unsettled(self, id: Text, fields: [Text], conditions: [Condition]) -> Bool {
+  @records.get(id) is some(record) and queries.are_unsettled(fields, record, conditions)
 }
 
 // Whether the record exists, and its field may hold this value.

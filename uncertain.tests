@@ -49,3 +49,25 @@ expect "{NoSuchRecord { id: "urn" }}" == "there's no record urn"
 
 expect "{NoOptionsLeft { id: "pot", field: "age" }}"
   == "field age of record pot would have no options left"
+
+test "a possible match is decided as evidence arrives" {
+  var index = museum()
+  attic_clay = [exactly("region", "Attica"), exactly("material", "clay")]
+  expect index.search(attic_clay) == Matches {
+    certain: ["cup"],
+    possible: [PossibleMatch { id: "pot", unsettled: ["region", "material"] }],
+  }
+
+  index.narrow("pot", [exactly("material", "clay")])
+  expect index.search(attic_clay).possible == [PossibleMatch { id: "pot", unsettled: ["region"] }]
+
+  index.narrow("pot", [none_of("region", ["Corinth"])])
+  expect index.search(attic_clay) == Matches { certain: ["cup", "pot"], possible: [] }
+  expect index.search([exactly("region", "Corinth")])
+    == Matches { certain: ["helmet"], possible: [] }
+}
+
+expect museum().search([]) == Matches { certain: ["cup", "helmet", "pot"], possible: [] }
+expect museum().search([one_of("material", [])]) == Matches { certain: [], possible: [] }
+expect museum().search([exactly("maker", "Exekias")]).possible.size == 3
+expect Index.new().search([exactly("region", "Attica")]) == Matches { certain: [], possible: [] }

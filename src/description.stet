@@ -3,7 +3,7 @@
 import ./condition { Condition, accepts }
 import ./values { Values, anything }
 
-// A field that has no entry may hold anything.
+// The fields are in order of their first mention, and one that has no entry may hold anything.
 pub type Description { pub readonly fields: Map<Text, Values> }
 
 // Combines the conditions on each field. Judging them one by one would be wrong, since two
@@ -55,7 +55,6 @@ fn Description.restrict(edit self, field: Str, values: Values) {
     other == field or identical(@get(other), (old self).get(other))
   }
 
-  if anything.is_within(values) { return }  // An unknown field needs no entry.
   @fields.get_or_insert(field, anything).restrict(values)
 }
 

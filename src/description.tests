@@ -14,7 +14,7 @@ test "conditions on the same field are intersected" {
 }
 
 test "calling a field unknown is the same as leaving it out" {
-  expect Description.of([unknown("maker")]) == Description.of([])
+  expect Description.of([unknown("maker")]).get("maker") == Description.of([]).get("maker")
 }
 
 test "a conflict names the first field with nothing in common" {

@@ -31,3 +31,8 @@ test "conditions on the same field are judged together" {
   expect judge_pot([exactly("region", "Attica"), none_of("region", ["Corinth"])])
     == :possible(["region"])
 }
+
+test "a field's first mention sets its place, even if that rules nothing out" {
+  expect judge_pot([unknown("age"), exactly("region", "Attica"), none_of("age", ["new"])])
+    == :possible(["age", "region"])
+}
