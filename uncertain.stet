@@ -162,6 +162,15 @@ pub fn Index.narrow(edit self, id: Str, evidence: [Condition]) fails NoSuchRecor
   @records.value_at(row).narrow(limits)
 }
 
+// Removes a record, and returns whether there was one. To withdraw evidence, remove the record and
+// add it again.
+pub fn Index.remove(edit self, id: Str) -> ignorable Bool {
+  claim result == (old self).has(id) and not @has(id)
+  claim @is_same_except(id, old self)
+
+  @records.swap_remove(id) is not none
+}
+
 // Finds the records that meet all the conditions however their fields turn out, and those that
 // meet them in only some cases.
 pub fn Index.search(self, conditions: [Condition]) -> Matches {

@@ -71,3 +71,18 @@ expect museum().search([]) == Matches { certain: ["cup", "helmet", "pot"], possi
 expect museum().search([one_of("material", [])]) == Matches { certain: [], possible: [] }
 expect museum().search([exactly("maker", "Exekias")]).possible.size == 3
 expect Index.new().search([exactly("region", "Attica")]) == Matches { certain: [], possible: [] }
+
+test "a mistake is corrected by removing the record and adding it again" {
+  var index = museum()
+  expect index.remove("helmet") and not index.remove("helmet")
+  expect index.ids() == ["cup", "pot"]
+
+  index.add("helmet", [exactly("region", "Attica")])
+  expect index.search([exactly("region", "Attica"), exactly("material", "clay")]) == Matches {
+    certain: ["cup"],
+    possible: [
+      PossibleMatch { id: "helmet", unsettled: ["material"] },
+      PossibleMatch { id: "pot", unsettled: ["region", "material"] },
+    ],
+  }
+}

@@ -12,7 +12,7 @@ type Clause = one_of(Field, List<Value>) | none_of(Field, List<Value>)
 
 // Longer lists nearly always contradict themselves.
 type Clauses = List<Clause> where it.size <= 3
-type Step = add(Id, Clauses) | narrow(Id, Clauses)
+type Step = add(Id, Clauses) | narrow(Id, Clauses) | remove(Id)
 
 // A value for each Field. `none` is a value that no clause names.
 type Outcome = [Value?; 3]
@@ -97,6 +97,9 @@ fn take_step(edit index: Index, edit model: Map<Id, List<Outcome>>, step: Step) 
         index.narrow(id.name, conditions(evidence))
         model[id] = left
       }
+    }
+    :remove(id) => {
+      expect index.remove(id.name) == (model.swap_remove(id) is not none)
     }
   }
 }
