@@ -1,0 +1,183 @@
+// An inverted index from values to the rows that may hold them. It lets a search skip most of the
+// records that it would exclude, and leaves the others to be judged.
+
+import ./description { Description }
+import ./row_set { RowSet }
+import ./values { Values }
+
+// `listed` has the rows whose options for this field are a `:one_of`, and `holders` has them again
+// under each of those options. Other rows are always candidates, so unknown fields cost nothing.
+type Column { listed: RowSet = RowSet(), holders: Map<Text, RowSet> = Map() }
+
+pub type Postings { columns: Map<Text, Column> }
+
+pub fn Postings.new() -> Postings {
+  claim every row: Size {
+    every field: Text { not result.lists(row, field) }
+  }
+
+  Postings { columns: Map() }
+}
+
+// Files a row under its record's options for these fields.
+pub fn Postings.add(edit self, row: Size, record: Description, fields: [Text]) {
+  claim @gained_only(old self, row, record)
+
+  for field in fields {
+    invariant @gained_only(old self, row, record)
+
+    if record.get(field) is :one_of(options) {
+      @columns.get_or_insert(field, Column {}).add(row, options)
+    }
+  }
+}
+
+// Undoes `add`, so it has to be called before these fields of the record change.
+pub fn Postings.remove(edit self, row: Size, record: Description, fields: [Text]) {
+  claim @gained_nothing(old self)
+  claim every field in fields { not @lists(row, field) }
+
+  for at, field in fields {
+    invariant @gained_nothing(old self)
+    invariant every done in fields[..at] { not @lists(row, done) }
+
+    edit column = @columns.get(field) else continue
+    column.remove(row, record.get(field))
+    if column.listed.is_empty() { @columns.swap_remove(field) }
+  }
+}
+
+// Returns the rows below `count` that might match.
+pub fn Postings.candidates(self, wanted: Description, count: Size) -> List<Size> {
+  claim result.all_distinct(row => row) and every row in result { row < count }
+  claim every row: Size { row >= count or result.has(row) or @excludes(row, wanted) }
+
+  var excluded = RowSet()
+  for field, acceptable in wanted.fields {
+    invariant every row: Size { not excluded.has(row) or @excludes(row, wanted) }
+
+    if acceptable is :one_of(values) and @columns.get(field) is some(column) {
+      excluded.add_all(column.rows_without(values))
+    }
+  }
+
+  excluded.missing_below(count)
+}
+
+fn Column.add(edit self, row: Size, options: Set<Text>) {
+  claim every other: Size {
+    every value: Text {
+      if @rules_out(other, value) {
+        if other == row { not options.has(value) } else { (old self).rules_out(other, value) }
+      }
+    }
+  }
+
+  for option in options {
+    invariant every other: Size {
+      every value: Text {
+        @holds(other, value)
+          == ((old self).holds(other, value)
+            or (other == row and options.has(value) and not _rest.has(value)))
+      }
+    }
+
+    @holders.get_or_insert(option, RowSet()).add(row)
+  }
+
+  @listed.add(row)
+}
+
+fn Column.remove(edit self, row: Size, values: Values) {
+  claim every other: Size {
+    @listed.has(other) == ((old @listed).has(other) and other != row)
+  }
+
+  claim @holds_same_except(row, old self)
+
+  @listed.remove(row)
+  :one_of(options) = values else return
+  for option in options {
+    invariant @holds_same_except(row, old self)
+
+    edit rows = @holders.get(option) else panic("a row is filed under each of its options")
+    rows.remove(row)
+    if rows.is_empty() { @holders.swap_remove(option) }
+  }
+}
+
+// Returns the listed rows that have none of these values as an option.
+fn Column.rows_without(self, values: Set<Text>) -> RowSet {
+  claim every row: Size {
+    not result.has(row) or every value in values { @rules_out(row, value) }
+  }
+
+  var rows = @listed
+  for value in values {
+    invariant every row: Size {
+      if rows.has(row) {
+        @listed.has(row) and every done in values { _rest.has(done) or not @holds(row, done) }
+      }
+    }
+
+    if @holders.get(value) is some(holders) { rows.remove_all(holders) }
+  }
+
+  rows
+}
+
+spec fn Column.holds(self, row: Size, value: Text) -> Bool {
+  @holders.get(value) is some(rows) and rows.has(row)
+}
+
+spec fn Column.holds_same_except(self, row: Size, before: Column) -> Bool {
+  every other: Size {
+    every value: Text {
+      other == row or @holds(other, value) == before.holds(other, value)
+    }
+  }
+}
+
+spec fn Column.rules_out(self, row: Size, value: Text) -> Bool {
+  @listed.has(row) and not @holds(row, value)
+}
+
+pub spec fn Postings.lists(self, row: Size, field: Text) -> Bool {
+  @columns.get(field) is some(column) and column.listed.has(row)
+}
+
+// Whether the postings say that the row's field can't hold this value.
+pub spec fn Postings.rules_out(self, row: Size, field: Text, value: Text) -> Bool {
+  @columns.get(field) is some(column) and column.rules_out(row, value)
+}
+
+// Whether the postings rule out all the acceptable values of some field.
+pub spec fn Postings.excludes(self, row: Size, wanted: Description) -> Bool {
+  any field, acceptable in wanted.fields {
+    acceptable is :one_of(values) and every value in values { @rules_out(row, field, value) }
+  }
+}
+
+// Whether all that's ruled out was ruled out before.
+pub spec fn Postings.gained_nothing(self, before: Postings) -> Bool {
+  every row: Size {
+    every field: Text {
+      every value: Text {
+        not @rules_out(row, field, value) or before.rules_out(row, field, value)
+      }
+    }
+  }
+}
+
+// Whether all that's newly ruled out is about this row, and is ruled out by this record too.
+pub spec fn Postings.gained_only(self, before: Postings, added: Size, record: Description) -> Bool {
+  every row: Size {
+    every field: Text {
+      every value: Text {
+        not @rules_out(row, field, value)
+          or before.rules_out(row, field, value)
+          or (row == added and not record.get(field).allows(value))
+      }
+    }
+  }
+}
