@@ -7,6 +7,7 @@ pub module
 
 import ./src/condition { accepts }
 import ./src/description { Description }
+import ./src/postings { Postings }
 import ./src/query as queries { Query }
 import ./src/values as value_sets
 
@@ -75,13 +76,17 @@ NoOptionsLeft is Shown {
 }
 
 // Holds records, each under an id that the caller chooses.
-pub type Index { records: Map<Text, Description> }
+pub type Index {
+  records: Map<Text, Description>,
+  postings: Postings,  // A record's row is its position in `records`.
+}
   claim every _, record in @records { record.has_options() }
+  claim are_sound(@postings, @records)
 
 pub fn Index.new() -> Index {
   claim every id: Text { not result.has(id) }
 
-  Index { records: Map() }
+  Index { records: Map(), postings: Postings() }
 }
 
 pub fn Index.size(self) -> Size { @records.size }
@@ -129,6 +134,7 @@ pub fn Index.add(edit self, id: Str, facts: [Condition]) fails DuplicateId | NoO
   record = Description.of(facts)
   if Description.of([]).conflict_with(record) is some(field) { fail NoOptionsLeft { id, field } }
 
+  @postings.add(@records.size, record, record.fields.keys())
   @records[id] = record
 }
 
@@ -159,7 +165,11 @@ pub fn Index.narrow(edit self, id: Str, evidence: [Condition]) fails NoSuchRecor
     fail NoOptionsLeft { id, field }
   }
 
-  @records.value_at(row).narrow(limits)
+  fields = limits.fields.keys()
+  edit record = @records.value_at(row)
+  @postings.remove(row, record, fields)
+  record.narrow(limits)
+  @postings.add(row, record, fields)
 }
 
 // Removes a record, and returns whether there was one. To withdraw evidence, remove the record and
@@ -168,7 +178,30 @@ pub fn Index.remove(edit self, id: Str) -> ignorable Bool {
   claim result == (old self).has(id) and not @has(id)
   claim @is_same_except(id, old self)
 
-  @records.swap_remove(id) is not none
+  row = @records.position(id) else return false
+  record = @records.value_at(row)
+  @postings.remove(row, record, record.fields.keys())
+  prove @postings.says_nothing_of(row)
+
+  // The map is about to move its last record into the gap, which changes that record's row.
+  last_row = @records.size - 1
+  if row != last_row {
+    moved = @records.value_at(last_row)
+    fields = moved.fields.keys()
+    @postings.remove(last_row, moved, fields)
+    prove @postings.says_nothing_of(row) and @postings.says_nothing_of(last_row)
+    @postings.add(row, moved, fields)
+  }
+
+  @records.swap_remove(id)
+  prove every other in 0..@records.size {
+    identical(
+      @records.value_at(other),
+      (old @records).value_at(if other == row { last_row } else { other }),
+    )
+  }
+
+  true
 }
 
 // Finds the records that meet all the conditions however their fields turn out, and those that
@@ -180,14 +213,17 @@ pub fn Index.search(self, conditions: [Condition]) -> Matches {
   claim result.certain.all_distinct(id => id) and result.possible.all_distinct(found => found.id)
 
   query = Query(conditions)
+  rows = @postings.candidates(query.wanted, @records.size)
   var matches = Matches { certain: [], possible: [] }
-  for id, record in @records {
+  for at, row in rows {
     invariant every other: Text {
-      matches.certain.has(other) == (not _rest.has(other) and @is_certain(other, conditions))
+      matches.certain.has(other)
+        == (@is_among(other, rows[..at]) and @is_certain(other, conditions))
     }
 
     invariant every other: Text {
-      matches.has_possible(other) == (not _rest.has(other) and @is_possible(other, conditions))
+      matches.has_possible(other)
+        == (@is_among(other, rows[..at]) and @is_possible(other, conditions))
     }
 
     invariant every found in matches.possible {
@@ -197,11 +233,20 @@ pub fn Index.search(self, conditions: [Condition]) -> Matches {
     invariant matches.certain.all_distinct(other => other)
       and matches.possible.all_distinct(found => found.id)
 
-    match query.judge(record) {
+    id = @records.key_at(row)
+    match query.judge(@records.value_at(row)) {
       :certain => matches.certain.push(id)
       :possible(unsettled) => matches.possible.push(PossibleMatch { id, unsettled })
       :excluded => {}
     }
+  }
+
+  // A record that the postings skipped isn't a match.
+  prove every id, record in @records {
+    @is_among(id, rows)
+      or (queries.is_excluded(record, conditions) and not queries.is_certain(record, conditions))
+  } by {
+    skipped_is_excluded(self, id, query)
   }
 
   matches.certain.sort()
@@ -238,5 +283,29 @@ pub spec fn Index.allows(self, id: Text, field: Text, value: Text?) -> Bool {
 pub spec fn Index.is_same_except(self, id: Text, before: Index) -> Bool {
   every other: Text {
     other == id or identical(@records.get(other), before.records.get(other))
+  }
+}
+
+// Whether the record is in one of these rows.
+spec fn Index.is_among(self, id: Text, rows: [Size]) -> Bool {
+  any row in rows { @records.position(id) == row }
+}
+
+// The postings rule out only what the records themselves do, so they never hide a match.
+spec fn are_sound(postings: Postings, records: Map<Text, Description>) -> Bool {
+  every row: Size {
+    every field: Text {
+      every value: Text {
+        not postings.rules_out(row, field, value)
+          or (row < records.size and not records.value_at(row).get(field).allows(value))
+      }
+    }
+  }
+}
+
+proof fn skipped_is_excluded(index: Index, id: Text, query: Query) {
+  claim if index.records.position(id) is some(row) and index.postings.excludes(row, query.wanted) {
+    queries.is_excluded(index.records[id], query.conditions)
+      and not queries.is_certain(index.records[id], query.conditions)
   }
 }

@@ -1,3 +1,5 @@
+import random
+
 fn museum() -> Index {
   var index = Index.new()
   index.add("pot", [one_of("region", ["Attica", "Corinth"]), unknown("material")])
@@ -85,4 +87,37 @@ test "a mistake is corrected by removing the record and adding it again" {
       PossibleMatch { id: "pot", unsettled: ["region", "material"] },
     ],
   }
+}
+
+fn random_conditions(edit rng: random.Rng) -> List<Condition> {
+  List.filled_by(1 + rng.below(3), _ => {
+    field = "field {rng.below(4)}"
+    values = List.filled_by(1 + rng.below(3), _ => "value {rng.below(6)}")
+    if rng.below(5) == 0 { none_of(field, values) } else { one_of(field, values) }
+  })
+}
+
+// The model in tests/ has three records, so its rows never leave the first word of a bit set.
+test "the postings change no answer while hundreds of records come and go" {
+  var rng = random.new(each(1, 2, 3)), index = Index.new()
+  for step in 0..3000 {
+    id = "item {rng.below(400)}"
+    if not index.has(id) {
+      index.add(id, random_conditions(edit rng)) catch NoOptionsLeft(_) {}
+    } else if rng.below(3) == 0 {
+      index.remove(id)
+    } else {
+      index.narrow(id, random_conditions(edit rng)) catch NoOptionsLeft(_) {}
+    }
+
+    if step % 20 == 0 {
+      query = random_conditions(edit rng)
+      unindexed = Index { ..index, postings: Postings() }
+      expect index.search(query) == unindexed.search(query)
+    }
+  }
+
+  expect index.size() > 200
+  for id in index.ids() { index.remove(id) }
+  expect index.postings == Postings()
 }

@@ -181,3 +181,9 @@ pub spec fn Postings.gained_only(self, before: Postings, added: Size, record: De
     }
   }
 }
+
+pub spec fn Postings.says_nothing_of(self, row: Size) -> Bool {
+  every field: Text {
+    every value: Text { not @rules_out(row, field, value) }
+  }
+}
