@@ -1,0 +1,64 @@
+// Laws about several calls. This file is only here for its proofs, and users can't import it.
+
+import ./uncertain { Condition, Index, Matches }
+
+pub data Evidence { id: Text, conditions: List<Condition> }
+
+// Runs the same search before and after any evidence about any records, refused or not.
+pub fn search_around_narrowing(
+  edit index: Index,
+  query: [Condition],
+  evidence: [Evidence],
+) -> (Matches, Matches) {
+  // A certain match is never undone.
+  claim every id in result.0.certain { result.1.certain.has(id) }
+
+  // An excluded record is never revived.
+  claim every id: Text { is_listed(result.0, id) or not is_listed(result.1, id) }
+
+  before = index.search(query)
+  for piece in evidence {
+    invariant is_narrower(index, old index)
+
+    index.narrow(piece.id, piece.conditions) catch _ { continue }
+  }
+
+  (before, index.search(query))
+}
+
+// Searches an index in which one record's true values are `truth`, though the index may not know
+// them yet. A field that `truth` leaves out has a value that nobody has named.
+pub fn search_knowing_truth(
+  index: Index,
+  query: [Condition],
+  id: Text,
+  truth: Map<Text, Text>,
+) -> Matches {
+  proved require every field: Text { index.allows(id, field, truth.get(field)) }
+
+  spec is_true_match = every condition in query {
+    condition.values.allows(truth.get(condition.field))
+  }
+
+  // A certain match never turns out to be wrong.
+  claim if result.certain.has(id) { is_true_match }
+
+  // A record that really matches is never left out.
+  claim if is_true_match { is_listed(result, id) }
+
+  index.search(query)
+}
+
+pub spec fn is_listed(matches: Matches, id: Text) -> Bool {
+  matches.certain.has(id) or matches.has_possible(id)
+}
+
+spec fn is_narrower(after: Index, before: Index) -> Bool {
+  every id: Text {
+    after.has(id) == before.has(id) and every field: Text {
+      every value: Text? {
+        not after.allows(id, field, value) or before.allows(id, field, value)
+      }
+    }
+  }
+}
