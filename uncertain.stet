@@ -5,6 +5,8 @@
 
 pub module
 
+must only panic explicitly
+
 import ./src/condition { accepts }
 import ./src/description { Description }
 import ./src/postings { Postings }
@@ -109,6 +111,13 @@ pub fn Index.options(self, id: Str, field: Str) -> read Values? {
 // Returns all that's known of a record, in a form that `add` takes back. Unknown fields are left
 // out.
 pub fn Index.get(self, id: Str) -> List<Condition>? {
+  claim (result is not none) == @has(id)
+  claim if result is some(known) {
+    every field: Text {
+      every value: Text? { accepts(known, field, value) == @allows(id, field, value) }
+    }
+  }
+
   facts = (try @records.get(id)).fields.map((field, values) => Condition { field, values })
   facts.filter(fact => fact.values != value_sets.anything)
 }
