@@ -11,3 +11,10 @@
 3. Narrowing a record never undoes a certain match or revives an excluded one.
 4. A narrowing is refused exactly when it would leave a field with no options, and a refusal changes nothing.
 5. A narrowing drops just the options that my evidence rules out, and changing one record never changes another.
+
+## Other rules that a user would notice
+- A query with no conditions matches every record for certain. One that accepts no value for some field matches nothing, and isn't refused.
+- Evidence may name values that the record has already lost, or never had. They stay ruled out.
+- Evidence that rules nothing out is accepted.
+- Any text can be an id, a field or a value. An empty value is a value like any other, and doesn't mean unknown.
+- If several fields would be left empty, the refusal names the one that the conditions mention first.

@@ -121,3 +121,10 @@ test "the postings change no answer while hundreds of records come and go" {
   for id in index.ids() { index.remove(id) }
   expect index.postings == Postings()
 }
+
+test "empty text is an id, a field and a value like any other" {
+  var index = Index.new()
+  index.add("", [exactly("", "")])
+  expect index.search([exactly("", "")]) == Matches { certain: [""], possible: [] }
+  expect index.search([exactly("", " ")]) == Matches { certain: [], possible: [] }
+}
