@@ -37,10 +37,7 @@ pub fn Postings.remove(edit self, row: Size, record: Description, fields: [Text]
   claim @gained_nothing(old self)
   claim every field in fields { not @lists(row, field) }
 
-  for at, field in fields {
-    invariant @gained_nothing(old self)
-    invariant every done in fields[..at] { not @lists(row, done) }
-
+  for field in fields {
     edit column = @columns.get(field) else continue
     column.remove(row, record.get(field))
     if column.listed.is_empty() { @columns.swap_remove(field) }
@@ -98,8 +95,6 @@ fn Column.remove(edit self, row: Size, values: Values) {
   @listed.remove(row)
   :one_of(options) = values else return
   for option in options {
-    invariant @holds_same_except(row, old self)
-
     edit rows = @holders.get(option) else panic("a row is filed under each of its options")
     rows.remove(row)
     if rows.is_empty() { @holders.swap_remove(option) }

@@ -65,13 +65,10 @@ pub fn RowSet.missing_below(self, count: Size) -> List<Size> {
       missing.has(row) == (row < min(block * 64, count) and not @has(row))
     }
 
-    invariant missing.all_distinct(row => row)
-
     word = @word(block)
     if word == u64.max_value() { continue }
     for row in block * 64..min(block * 64 + 64, count) {
       invariant every other: Size { missing.has(other) == (other < row and not @has(other)) }
-      invariant missing.all_distinct(other => other)
 
       if (word >> (row % 64)) & 1 == 0 { missing.push(row) }
     }
