@@ -7,7 +7,7 @@ pub module
 
 must only panic explicitly
 
-import ./src/condition { accepts }
+import ./src/condition { accepts, first_mention }
 import ./src/description { Description }
 import ./src/postings { Postings }
 import ./src/query as queries { Query }
@@ -129,6 +129,20 @@ pub fn Index.add(edit self, id: Str, facts: [Condition]) fails DuplicateId | NoO
       any value: Text? { accepts(facts, field, value) }
     })
 
+  claim if (old self).has(id) { fails DuplicateId(refusal) and refusal.id == id }
+  claim if fails DuplicateId(_) { (old self).has(id) }
+
+  // The field that's blamed would be empty, and none that's mentioned before it would.
+  claim if fails NoOptionsLeft(refusal) {
+    refusal.id == id
+      and (every value: Text? { not accepts(facts, refusal.field, value) })
+      and every field: Text {
+        if first_mention(facts, field) < first_mention(facts, refusal.field) {
+          any value: Text? { accepts(facts, field, value) }
+        }
+      }
+  }
+
   claim if fails { identical(self, old self) }
   claim if succeeds {
     every field: Text {
@@ -154,6 +168,20 @@ pub fn Index.narrow(edit self, id: Str, evidence: [Condition]) fails NoSuchRecor
     any value: Text? {
       (old self).allows(id, field, value) and accepts(evidence, field, value)
     }
+  }
+
+  claim if not (old self).has(id) { fails NoSuchRecord(refusal) and refusal.id == id }
+  claim if fails NoSuchRecord(_) { not (old self).has(id) }
+
+  // The field that's blamed would be empty, and none that's mentioned before it would.
+  claim if fails NoOptionsLeft(refusal) {
+    refusal.id == id
+      and not (old self).can_pass(id, evidence, refusal.field)
+      and every field: Text {
+        if first_mention(evidence, field) < first_mention(evidence, refusal.field) {
+          (old self).can_pass(id, evidence, field)
+        }
+      }
   }
 
   claim if fails { identical(self, old self) }
@@ -286,6 +314,13 @@ pub spec fn Index.are_unsettled(self, id: Text, fields: [Text], conditions: [Con
 // Whether the record exists, and its field may hold this value.
 pub spec fn Index.allows(self, id: Text, field: Text, value: Text?) -> Bool {
   @records.get(id) is some(record) and record.get(field).allows(value)
+}
+
+// Whether the record exists, and its field has an option that the conditions accept.
+pub spec fn Index.can_pass(self, id: Text, conditions: [Condition], field: Text) -> Bool {
+  any value: Text? {
+    @allows(id, field, value) and accepts(conditions, field, value)
+  }
 }
 
 // Whether the two indexes have the same records, apart from this one.

@@ -46,6 +46,35 @@ test "a refused narrowing changes nothing, even in the fields that it fits" {
   expect index.records == museum().records
 }
 
+test "a refusal blames the field that's left empty, wherever that's mentioned" {
+  var index = museum()
+  var conditions: List<Condition> = [exactly("age", "old"), exactly("material", "clay")]
+  conditions.insert(each(0, 1, 2), one_of("region", []))
+  expect index.add("urn", conditions) fails NoOptionsLeft { id: "urn", field: "region" }
+  expect index.narrow("pot", conditions) fails NoOptionsLeft { id: "pot", field: "region" }
+}
+
+// The cup has its region first, and the region is also the first to run out.
+test "of several empty fields, a refusal blames the one that's mentioned first" {
+  var index = museum()
+  conditions = [
+    exactly("maker", "Exekias"),
+    unknown("material"),
+    one_of("region", []),
+    one_of("age", []),
+    one_of("material", []),
+  ]
+
+  expect index.add("urn", conditions) fails NoOptionsLeft { id: "urn", field: "material" }
+  expect index.narrow("cup", conditions) fails NoOptionsLeft { id: "cup", field: "material" }
+}
+
+test "a wrong id is reported ahead of an empty field" {
+  var index = museum()
+  expect index.add("pot", [one_of("age", [])]) fails DuplicateId { id: "pot" }
+  expect index.narrow("urn", [one_of("age", [])]) fails NoSuchRecord { id: "urn" }
+}
+
 expect "{DuplicateId { id: "pot" }}" == "there's already a record pot"
 expect "{NoSuchRecord { id: "urn" }}" == "there's no record urn"
 

@@ -10,3 +10,8 @@ pub data Condition { field: Text, values: Values }
 pub spec fn accepts(conditions: [Condition], field: Text, value: Text?) -> Bool {
   every condition in conditions { condition.field != field or condition.values.allows(value) }
 }
+
+// The position of the first condition on this field, or the list's size if there's none.
+pub spec fn first_mention(conditions: [Condition], field: Text) -> Int {
+  conditions.find_where(condition => condition.field == field) else conditions.size
+}

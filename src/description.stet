@@ -1,6 +1,6 @@
 // A set of values for each field. It's the working form of records, evidence and queries alike.
 
-import ./condition { Condition, accepts }
+import ./condition { Condition, accepts, first_mention }
 import ./values { Values, anything }
 
 // The fields are in order of their first mention, and one that has no entry may hold anything.
@@ -10,10 +10,15 @@ pub type Description { pub readonly fields: Map<Text, Values> }
 // conditions can each fit a field and still leave it nothing together.
 pub fn Description.of(conditions: [Condition]) -> Description {
   claim result.means(conditions)
+  claim result.has_order_of(conditions)
 
   var description = Description { fields: Map() }
   for at, condition in conditions {
     invariant description.means(conditions[..at])
+    invariant description.has_order_of(conditions)
+    invariant every field: Text {
+      description.fields.has(field) == (first_mention(conditions, field) < at)
+    }
 
     description.restrict(condition.field, condition.values)
   }
@@ -62,6 +67,11 @@ fn Description.restrict(edit self, field: Str, values: Values) {
 pub fn Description.conflict_with(self, other: Description) -> Str? {
   claim if result is some(field) { not @get(field).overlaps(other.get(field)) }
   claim (result is none) == every field, values in other.fields { @get(field).overlaps(values) }
+  claim if result is some(field) {
+    other.fields.position(field) is some(at) and every earlier in 0..at {
+      @get(other.fields.key_at(earlier)).overlaps(other.fields.value_at(earlier))
+    }
+  }
 
   for field, values in other.fields {
     if not @get(field).overlaps(values) { return field }
@@ -74,6 +84,16 @@ pub spec fn Description.means(self, conditions: [Condition]) -> Bool {
   every field: Text {
     every value: Text? {
       @get(field).allows(value) == accepts(conditions, field, value)
+    }
+  }
+}
+
+// Whether the fields are in the order that the conditions first mention them.
+pub spec fn Description.has_order_of(self, conditions: [Condition]) -> Bool {
+  every later in 0..@fields.size {
+    every earlier in 0..later {
+      first_mention(conditions, @fields.key_at(earlier))
+        < first_mention(conditions, @fields.key_at(later))
     }
   }
 }

@@ -45,13 +45,23 @@ fn matters(field: Field, outcomes: [Outcome], query: [Clause]) -> Bool {
   }))
 }
 
+fn field_of(clause: Clause) -> Field {
+  match clause {
+    :one_of(field, _) | :none_of(field, _) => field
+  }
+}
+
+// Returns the first field mentioned whose own clauses are enough to rule out every outcome.
+fn field_to_blame(outcomes: [Outcome], clauses: [Clause]) -> Field {
+  clauses.map(field_of).first_where(field => {
+    own = clauses.filter(clause => field_of(clause) == field)
+    not outcomes.any(outcome => satisfies(outcome, own))
+  }) else panic("fields are independent, so one of them is to blame")
+}
+
 fn model_search(model: Map<Id, List<Outcome>>, query: [Clause]) -> Matches {
   var fields = List<Field>(), matches = Matches { certain: [], possible: [] }
-  for clause in query {
-    match clause {
-      :one_of(field, _) | :none_of(field, _) => fields.push_unique(field)
-    }
-  }
+  for clause in query { fields.push_unique(field_of(clause)) }
 
   for id in Id.all {
     outcomes = model.get(id) else continue
@@ -81,7 +91,9 @@ fn take_step(edit index: Index, edit model: Map<Id, List<Outcome>>, step: Step) 
       if model.has(id) {
         expect index.add(id.name, conditions(facts)) fails DuplicateId { .. }
       } else if left.is_empty() {
-        expect index.add(id.name, conditions(facts)) fails NoOptionsLeft { .. }
+        blamed = field_to_blame(all_outcomes(), facts)
+        expect index.add(id.name, conditions(facts)) fails NoOptionsLeft(refusal)
+          and refusal == NoOptionsLeft { id: id.name, field: blamed.name }
       } else {
         index.add(id.name, conditions(facts))
         model[id] = left
@@ -92,7 +104,9 @@ fn take_step(edit index: Index, edit model: Map<Id, List<Outcome>>, step: Step) 
       if not model.has(id) {
         expect index.narrow(id.name, conditions(evidence)) fails NoSuchRecord { .. }
       } else if left.is_empty() {
-        expect index.narrow(id.name, conditions(evidence)) fails NoOptionsLeft { .. }
+        blamed = field_to_blame(model[id], evidence)
+        expect index.narrow(id.name, conditions(evidence)) fails NoOptionsLeft(refusal)
+          and refusal == NoOptionsLeft { id: id.name, field: blamed.name }
       } else {
         index.narrow(id.name, conditions(evidence))
         model[id] = left
