@@ -7,7 +7,7 @@ pub module
 
 must only panic explicitly
 
-import ./src/condition { accepts, first_mention }
+import ./src/condition { accepts, are_in_order, first_mention }
 import ./src/description { Description }
 import ./src/postings { Postings }
 import ./src/query as queries { Query }
@@ -248,6 +248,8 @@ pub fn Index.search(self, conditions: [Condition]) -> Matches {
   claim every id: Text { result.has_possible(id) == @is_possible(id, conditions) }
   claim every found in result.possible { @are_unsettled(found.id, found.unsettled, conditions) }
   claim result.certain.all_distinct(id => id) and result.possible.all_distinct(found => found.id)
+  claim is_ascending(result.certain) and is_ascending(result.possible.map(found => found.id))
+  claim every found in result.possible { are_in_order(found.unsettled, conditions) }
 
   query = Query(conditions)
   rows = @postings.candidates(query.wanted, @records.size)
@@ -265,6 +267,7 @@ pub fn Index.search(self, conditions: [Condition]) -> Matches {
 
     invariant every found in matches.possible {
       @are_unsettled(found.id, found.unsettled, conditions)
+        and are_in_order(found.unsettled, conditions)
     }
 
     invariant matches.certain.all_distinct(other => other)
@@ -295,6 +298,10 @@ pub fn Index.search(self, conditions: [Condition]) -> Matches {
 
 pub spec fn Matches.has_possible(self, id: Text) -> Bool {
   any found in @possible { found.id == id }
+}
+
+pub spec fn is_ascending(ids: [Text]) -> Bool {
+  every at in 1..ids.size { ids[at - 1] <= ids[at] }
 }
 
 pub spec fn Index.is_certain(self, id: Text, conditions: [Condition]) -> Bool {

@@ -15,3 +15,12 @@ pub spec fn accepts(conditions: [Condition], field: Text, value: Text?) -> Bool 
 pub spec fn first_mention(conditions: [Condition], field: Text) -> Int {
   conditions.find_where(condition => condition.field == field) else conditions.size
 }
+
+// Whether the fields are in the order that the conditions first mention them.
+pub spec fn are_in_order(fields: [Text], conditions: [Condition]) -> Bool {
+  every later in 0..fields.size {
+    every earlier in 0..later {
+      first_mention(conditions, fields[earlier]) < first_mention(conditions, fields[later])
+    }
+  }
+}

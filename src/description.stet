@@ -1,6 +1,6 @@
 // A set of values for each field. It's the working form of records, evidence and queries alike.
 
-import ./condition { Condition, accepts, first_mention }
+import ./condition { Condition, accepts, are_in_order, first_mention }
 import ./values { Values, anything }
 
 // The fields are in order of their first mention, and one that has no entry may hold anything.
@@ -10,12 +10,12 @@ pub type Description { pub readonly fields: Map<Text, Values> }
 // conditions can each fit a field and still leave it nothing together.
 pub fn Description.of(conditions: [Condition]) -> Description {
   claim result.means(conditions)
-  claim result.has_order_of(conditions)
+  claim are_in_order(result.fields.keys(), conditions)
 
   var description = Description { fields: Map() }
   for at, condition in conditions {
     invariant description.means(conditions[..at])
-    invariant description.has_order_of(conditions)
+    invariant are_in_order(description.fields.keys(), conditions)
     invariant every field: Text {
       description.fields.has(field) == (first_mention(conditions, field) < at)
     }
@@ -84,16 +84,6 @@ pub spec fn Description.means(self, conditions: [Condition]) -> Bool {
   every field: Text {
     every value: Text? {
       @get(field).allows(value) == accepts(conditions, field, value)
-    }
-  }
-}
-
-// Whether the fields are in the order that the conditions first mention them.
-pub spec fn Description.has_order_of(self, conditions: [Condition]) -> Bool {
-  every later in 0..@fields.size {
-    every earlier in 0..later {
-      first_mention(conditions, @fields.key_at(earlier))
-        < first_mention(conditions, @fields.key_at(later))
     }
   }
 }

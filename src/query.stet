@@ -1,6 +1,6 @@
 // Decides whether one record matches a query.
 
-import ./condition { Condition }
+import ./condition { Condition, are_in_order, first_mention }
 import ./description { Description }
 
 // A possible match holds the fields that would have to be settled, in the query's order.
@@ -12,6 +12,7 @@ pub type Query {
   pub readonly conditions: ProofOnly<List<Condition>>,
 }
   claim @wanted.means(@conditions)
+  claim are_in_order(@wanted.fields.keys(), @conditions)
 
 pub fn Query.new(conditions: [Condition]) -> Query {
   claim identical(result.conditions, conditions)
@@ -25,6 +26,7 @@ pub fn Query.judge(self, record: Description) -> Verdict {
   claim (result is :certain) == is_certain(record, @conditions)
   claim (result is :excluded) == is_excluded(record, @conditions)
   claim if result is :possible(fields) { are_unsettled(fields, record, @conditions) }
+  claim if result is :possible(fields) { are_in_order(fields, @conditions) }
 
   if record.conflict_with(@wanted) is not none { return :excluded }
 
@@ -34,6 +36,15 @@ pub fn Query.judge(self, record: Description) -> Verdict {
     invariant unsettled.all_distinct(name => name)
     invariant every name: Text {
       unsettled.has(name) == (not _rest.has(name) and record.can_fail(@conditions, name))
+    }
+
+    invariant are_in_order(unsettled, @conditions)
+    invariant every name in unsettled {
+      every later, _ in @wanted.fields {
+        if _rest.has(later) {
+          first_mention(@conditions, name) < first_mention(@conditions, later)
+        }
+      }
     }
 
     if not record.get(field).is_within(acceptable) { unsettled.push(field) }
