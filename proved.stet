@@ -49,6 +49,32 @@ pub fn search_knowing_truth(
   index.search(query)
 }
 
+// Saves an index as README.md says to, and loads that into a new one.
+pub fn save_and_load(index: Index) -> Index {
+  // What was saved is never refused, and no record or option is lost or gained.
+  claim succeeds and every id: Text { is_same_record(id, result, index) }
+
+  ids = index.ids()
+  var loaded = Index.new()
+  for at, id in ids {
+    invariant every other: Text { loaded.has(other) == ids[..at].has(other) }
+    invariant every other in ids[..at] { is_same_record(other, loaded, index) }
+
+    prove not loaded.has(id)
+    loaded.add(id, index.get(id) else never)
+  }
+
+  loaded
+}
+
+pub spec fn is_same_record(id: Text, ours: Index, theirs: Index) -> Bool {
+  ours.has(id) == theirs.has(id) and every field: Text {
+    every value: Text? {
+      ours.allows(id, field, value) == theirs.allows(id, field, value)
+    }
+  }
+}
+
 pub spec fn is_listed(matches: Matches, id: Text) -> Bool {
   matches.certain.has(id) or matches.has_possible(id)
 }

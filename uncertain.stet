@@ -91,12 +91,21 @@ pub fn Index.new() -> Index {
   Index { records: Map(), postings: Postings() }
 }
 
-pub fn Index.size(self) -> Size { @records.size }
+pub fn Index.size(self) -> Size {
+  claim result == @ids().size
+
+  @records.size
+}
 
 pub fn Index.has(self, id: Str) -> Bool { @records.has(id) }
 
 // Returns the id of every record, in ascending order.
-pub fn Index.ids(self) -> List<Text> { @records.keys().sorted() }
+pub fn Index.ids(self) -> List<Text> {
+  claim every id: Text { result.has(id) == @has(id) }
+  claim result.all_distinct(id => id) and is_ascending(result)
+
+  @records.keys().sorted()
+}
 
 // Returns the values that a record's field may still hold, or none if there's no such record.
 pub fn Index.options(self, id: Str, field: Str) -> read Values? {
@@ -115,6 +124,13 @@ pub fn Index.get(self, id: Str) -> List<Condition>? {
   claim if result is some(known) {
     every field: Text {
       every value: Text? { accepts(known, field, value) == @allows(id, field, value) }
+    }
+  }
+
+  // `add` won't refuse it.
+  claim if result is some(known) {
+    every field: Text {
+      any value: Text? { accepts(known, field, value) }
     }
   }
 

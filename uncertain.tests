@@ -189,3 +189,8 @@ test "matches are sorted by all the bytes of their ids" (seed: u64) {
   expect index.search([exactly("region", "Attica")]).certain == awkward_ids
   expect index.search([exactly("material", "clay")]).possible.map(found => found.id) == awkward_ids
 }
+
+test "every id is listed and counted, even an empty one" (seed: u64) {
+  index = shuffled_index(seed, [])
+  expect index.ids() == awkward_ids and index.size() == awkward_ids.size
+}
