@@ -5,7 +5,7 @@
 
 pub module
 
-must only panic explicitly
+must not panic
 
 import ./src/condition { accepts, are_in_order, first_mention }
 import ./src/description { Description }
@@ -83,7 +83,7 @@ pub type Index {
   postings: Postings,  // A record's row is its position in `records`.
 }
   claim every _, record in @records { record.has_options() }
-  claim are_sound(@postings, @records)
+  claim are_exact(@postings, @records)
 
 pub fn Index.new() -> Index {
   claim every id: Text { not result.has(id) }
@@ -244,6 +244,16 @@ pub fn Index.remove(edit self, id: Str) -> ignorable Bool {
     @postings.remove(last_row, moved, fields)
     prove @postings.says_nothing_of(row) and @postings.says_nothing_of(last_row)
     @postings.add(row, moved, fields)
+    prove every field: Text { @postings.files(row, field, moved.get(field)) }
+  }
+
+  prove @postings.says_nothing_of(last_row)
+  prove every other: Size {
+    every field: Text {
+      other == row
+        or other == last_row
+        or @postings.files(other, field, options_at(old @records, other, field))
+    }
   }
 
   @records.swap_remove(id)
@@ -302,7 +312,7 @@ pub fn Index.search(self, conditions: [Condition]) -> Matches {
     @is_among(id, rows)
       or (queries.is_excluded(record, conditions) and not queries.is_certain(record, conditions))
   } by {
-    skipped_is_excluded(self, id, query)
+    skipped_is_excluded(@postings, @records.position(id) else never, record, query)
   }
 
   matches.certain.sort()
@@ -358,21 +368,32 @@ spec fn Index.is_among(self, id: Text, rows: [Size]) -> Bool {
   any row in rows { @records.position(id) == row }
 }
 
-// The postings rule out only what the records themselves do, so they never hide a match.
-spec fn are_sound(postings: Postings, records: Map<Text, Description>) -> Bool {
+// The postings have an entry for each listed option of each record, and no others. So they never
+// hide a match, and an entry is always there to be removed.
+spec fn are_exact(postings: Postings, records: Map<Text, Description>) -> Bool {
   every row: Size {
-    every field: Text {
-      every value: Text {
-        not postings.rules_out(row, field, value)
-          or (row < records.size and not records.value_at(row).get(field).allows(value))
-      }
-    }
+    every field: Text { postings.files(row, field, options_at(records, row, field)) }
   }
 }
 
-proof fn skipped_is_excluded(index: Index, id: Text, query: Query) {
-  claim if index.records.position(id) is some(row) and index.postings.excludes(row, query.wanted) {
-    queries.is_excluded(index.records[id], query.conditions)
-      and not queries.is_certain(index.records[id], query.conditions)
+// A row that has no record is filed like one whose fields are all unknown.
+spec fn options_at(records: Map<Text, Description>, row: Size, field: Text) -> Values {
+  if row < records.size { records.value_at(row).get(field) } else { value_sets.anything }
+}
+
+proof fn skipped_is_excluded(postings: Postings, row: Size, record: Description, query: Query) {
+  require record.has_options()
+  require every field: Text { postings.files(row, field, record.get(field)) }
+
+  claim if postings.excludes(row, query.wanted) {
+    queries.is_excluded(record, query.conditions)
+      and not queries.is_certain(record, query.conditions)
+  }
+
+  prove every field, acceptable in query.wanted.fields {
+    if acceptable is :one_of(values)
+        and (every value in values { postings.rules_out(row, field, value) }) {
+      not record.can_pass(query.conditions, field) and record.can_fail(query.conditions, field)
+    }
   }
 }

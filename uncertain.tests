@@ -126,6 +126,13 @@ fn random_conditions(edit rng: random.Rng) -> List<Condition> {
   })
 }
 
+// The postings that these records would have if none had ever been narrowed or removed.
+fn fresh_postings(index: Index) -> Postings {
+  var postings = Postings()
+  for row, record in index.records.values() { postings.add(row, record, record.fields.keys()) }
+  postings
+}
+
 // The model in tests/ has three records, so its rows never leave the first word of a bit set.
 test "the postings change no answer while hundreds of records come and go" {
   var rng = random.new(each(1, 2, 3)), index = Index.new()
@@ -143,6 +150,7 @@ test "the postings change no answer while hundreds of records come and go" {
       query = random_conditions(edit rng)
       unindexed = Index { ..index, postings: Postings() }
       expect index.search(query) == unindexed.search(query)
+      expect index.postings == fresh_postings(index)
     }
   }
 

@@ -3,17 +3,23 @@
 
 import ./description { Description }
 import ./row_set { RowSet }
-import ./values { Values }
+import ./values { Values, anything }
 
 // `listed` has the rows whose options for this field are a `:one_of`, and `holders` has them again
 // under each of those options. Other rows are always candidates, so unknown fields cost nothing.
 type Column { listed: RowSet = RowSet(), holders: Map<Text, RowSet> = Map() }
+  // So a column can be dropped once it lists no rows.
+  claim every row: Size {
+    every value: Text {
+      not (@holders.get(value) is some(rows) and rows.has(row)) or @listed.has(row)
+    }
+  }
 
 pub type Postings { columns: Map<Text, Column> }
 
 pub fn Postings.new() -> Postings {
   claim every row: Size {
-    every field: Text { not result.lists(row, field) }
+    every field: Text { result.files(row, field, anything) }
   }
 
   Postings { columns: Map() }
@@ -21,10 +27,10 @@ pub fn Postings.new() -> Postings {
 
 // Files a row under its record's options for these fields.
 pub fn Postings.add(edit self, row: Size, record: Description, fields: [Text]) {
-  claim @gained_only(old self, row, record)
+  claim @has_added(row, record, fields, old self)
 
-  for field in fields {
-    invariant @gained_only(old self, row, record)
+  for at, field in fields {
+    invariant @has_added(row, record, fields[..at], old self)
 
     if record.get(field) is :one_of(options) {
       @columns.get_or_insert(field, Column {}).add(row, options)
@@ -34,10 +40,14 @@ pub fn Postings.add(edit self, row: Size, record: Description, fields: [Text]) {
 
 // Undoes `add`, so it has to be called before these fields of the record change.
 pub fn Postings.remove(edit self, row: Size, record: Description, fields: [Text]) {
-  claim @gained_nothing(old self)
-  claim every field in fields { not @lists(row, field) }
+  proved require fields.all_distinct(field => field)
+  proved require every field in fields { @files(row, field, record.get(field)) }
 
-  for field in fields {
+  claim @has_removed(row, fields, old self)
+
+  for at, field in fields {
+    invariant @has_removed(row, fields[..at], old self)
+
     edit column = @columns.get(field) else continue
     column.remove(row, record.get(field))
     if column.listed.is_empty() { @columns.swap_remove(field) }
@@ -63,10 +73,13 @@ pub fn Postings.candidates(self, wanted: Description, count: Size) -> List<Size>
 
 fn Column.add(edit self, row: Size, options: Set<Text>) {
   claim every other: Size {
+    @listed.has(other) == ((old @listed).has(other) or other == row)
+  }
+
+  claim every other: Size {
     every value: Text {
-      if @rules_out(other, value) {
-        if other == row { not options.has(value) } else { (old self).rules_out(other, value) }
-      }
+      @holds(other, value)
+        == ((old self).holds(other, value) or (other == row and options.has(value)))
     }
   }
 
@@ -86,16 +99,30 @@ fn Column.add(edit self, row: Size, options: Set<Text>) {
 }
 
 fn Column.remove(edit self, row: Size, values: Values) {
+  proved require every value: Text { @holds(row, value) == values.lists(value) }
+
   claim every other: Size {
     @listed.has(other) == ((old @listed).has(other) and other != row)
   }
 
-  claim @holds_same_except(row, old self)
+  claim every other: Size {
+    every value: Text {
+      @holds(other, value) == ((old self).holds(other, value) and other != row)
+    }
+  }
 
   @listed.remove(row)
   :one_of(options) = values else return
   for option in options {
-    edit rows = @holders.get(option) else panic("a row is filed under each of its options")
+    invariant every other: Size {
+      every value: Text {
+        @holds(other, value)
+          == ((old self).holds(other, value) and (other != row or _rest.has(value)))
+      }
+    }
+
+    prove @holds(row, option)
+    edit rows = @holders.get(option) else never
     rows.remove(row)
     if rows.is_empty() { @holders.swap_remove(option) }
   }
@@ -125,20 +152,22 @@ spec fn Column.holds(self, row: Size, value: Text) -> Bool {
   @holders.get(value) is some(rows) and rows.has(row)
 }
 
-spec fn Column.holds_same_except(self, row: Size, before: Column) -> Bool {
-  every other: Size {
-    every value: Text {
-      other == row or @holds(other, value) == before.holds(other, value)
-    }
-  }
-}
-
 spec fn Column.rules_out(self, row: Size, value: Text) -> Bool {
   @listed.has(row) and not @holds(row, value)
 }
 
 pub spec fn Postings.lists(self, row: Size, field: Text) -> Bool {
   @columns.get(field) is some(column) and column.listed.has(row)
+}
+
+pub spec fn Postings.holds(self, row: Size, field: Text, value: Text) -> Bool {
+  @columns.get(field) is some(column) and column.holds(row, value)
+}
+
+// Whether the row's field has just the entries that it should if these are its options.
+pub spec fn Postings.files(self, row: Size, field: Text, options: Values) -> Bool {
+  @lists(row, field) == (options is :one_of(_))
+    and every value: Text { @holds(row, field, value) == options.lists(value) }
 }
 
 // Whether the postings say that the row's field can't hold this value.
@@ -153,32 +182,39 @@ pub spec fn Postings.excludes(self, row: Size, wanted: Description) -> Bool {
   }
 }
 
-// Whether all that's ruled out was ruled out before.
-pub spec fn Postings.gained_nothing(self, before: Postings) -> Bool {
+// Whether the only change is that the row gained the record's entries for these fields.
+pub spec fn Postings.has_added(
+  self,
+  added: Size,
+  record: Description,
+  fields: [Text],
+  before: Postings,
+) -> Bool {
   every row: Size {
     every field: Text {
-      every value: Text {
-        not @rules_out(row, field, value) or before.rules_out(row, field, value)
-      }
+      is_added = row == added and fields.has(field)
+      @lists(row, field)
+          == (before.lists(row, field) or (is_added and record.get(field) is :one_of(_)))
+        and every value: Text {
+          @holds(row, field, value)
+            == (before.holds(row, field, value) or (is_added and record.get(field).lists(value)))
+        }
     }
   }
 }
 
-// Whether all that's newly ruled out is about this row, and is ruled out by this record too.
-pub spec fn Postings.gained_only(self, before: Postings, added: Size, record: Description) -> Bool {
+// Whether the only change is that the row lost all its entries for these fields.
+pub spec fn Postings.has_removed(self, removed: Size, fields: [Text], before: Postings) -> Bool {
   every row: Size {
     every field: Text {
-      every value: Text {
-        not @rules_out(row, field, value)
-          or before.rules_out(row, field, value)
-          or (row == added and not record.get(field).allows(value))
+      is_kept = row != removed or not fields.has(field)
+      @lists(row, field) == (before.lists(row, field) and is_kept) and every value: Text {
+        @holds(row, field, value) == (before.holds(row, field, value) and is_kept)
       }
     }
   }
 }
 
 pub spec fn Postings.says_nothing_of(self, row: Size) -> Bool {
-  every field: Text {
-    every value: Text { not @rules_out(row, field, value) }
-  }
+  every field: Text { @files(row, field, anything) }
 }

@@ -16,6 +16,11 @@ pub spec fn Values.allows(self, value: Text?) -> Bool {
   }
 }
 
+// Whether the set is a list of options, and this is one of them.
+pub spec fn Values.lists(self, value: Text) -> Bool {
+  self is :one_of(listed) and listed.has(value)
+}
+
 pub fn Values.has(self, value: Str) -> Bool {
   claim result == @allows(value)
 
