@@ -1,6 +1,7 @@
 // Laws about several calls. This file is only here for its proofs, and users can't import it.
 
-import ./uncertain { Condition, Index, Matches }
+import ./src/condition { accepts }
+import ./uncertain { Condition, Index, Matches, exactly }
 
 pub data Evidence { id: Text, conditions: List<Condition> }
 
@@ -46,6 +47,73 @@ pub fn search_knowing_truth(
   // A record that really matches is never left out.
   claim if is_true_match { is_listed(result, id) }
 
+  index.search(query)
+}
+
+// Searches before and after the best news that a record could get: that it meets the query.
+pub fn search_around_confirming(
+  edit index: Index,
+  query: [Condition],
+  id: Text,
+) -> (Matches, Matches) {
+  // A possible match is never a false hope.
+  claim is_listed(result.0, id) == result.1.certain.has(id)
+
+  before = index.search(query)
+  index.narrow(id, query) catch _ {}
+  (before, index.search(query))
+}
+
+// Settles just the fields that a possible match lists, and searches again. `truth` has the values
+// that they turn out to hold.
+pub fn search_after_settling(
+  edit index: Index,
+  query: [Condition],
+  id: Text,
+  truth: Map<Text, Text>,
+) -> Matches {
+  proved require every field, value in truth { index.allows(id, field, value) }
+  proved require every condition in query { truth.has(condition.field) }
+
+  // The truth is never refused, and there's no other field to look into.
+  claim succeeds and not result.has_possible(id)
+
+  matches = index.search(query)
+  found = matches.possible.first_where(other => other.id == id) else return matches
+  evidence = found.unsettled.map(field => exactly(field, truth[field]))
+  prove index.are_unsettled(id, found.unsettled, query)
+  prove every at, field in found.unsettled {
+    evidence[at].field == field and every value: Text? {
+      evidence[at].values.allows(value) == (value == truth.get(field))
+    }
+  }
+
+  prove every field: Text {
+    every value: Text? {
+      accepts(evidence, field, value)
+        == (not found.unsettled.has(field) or value == truth.get(field))
+    }
+  }
+
+  prove every field in found.unsettled {
+    index.allows(id, field, truth.get(field)) and accepts(evidence, field, truth.get(field))
+  }
+
+  prove every field: Text { index.can_pass(id, evidence, field) }
+  index.narrow(id, evidence)
+  prove every field: Text {
+    every value: Text? {
+      if index.allows(id, field, value) {
+        if found.unsettled.has(field) {
+          value == truth.get(field)
+        } else {
+          accepts(query, field, value)
+        }
+      }
+    }
+  }
+
+  prove not index.is_possible(id, query)
   index.search(query)
 }
 

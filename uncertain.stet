@@ -49,6 +49,7 @@ pub fn none_of(field: Str, ruled_out: [Text]) -> Condition {
 
 // The field may hold anything, which is the same as not mentioning it.
 pub fn unknown(field: Str) -> Condition {
+  claim result.field == field
   claim every value: Text? { result.values.allows(value) }
 
   none_of(field, [])
