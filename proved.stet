@@ -24,6 +24,14 @@ pub fn search_around_narrowing(
     index.narrow(piece.id, piece.conditions) catch _ { continue }
   }
 
+  // A record matches just when each field can pass, and a field that can now could before.
+  prove every id: Text {
+    is_match(old index, id, query) or not is_match(index, id, query)
+  } by {
+    match_can_pass(old index, id, query)
+    match_can_pass(index, id, query)
+  }
+
   (before, index.search(query))
 }
 
@@ -155,4 +163,13 @@ spec fn is_narrower(after: Index, before: Index) -> Bool {
       }
     }
   }
+}
+
+spec fn is_match(index: Index, id: Text, query: [Condition]) -> Bool {
+  index.is_certain(id, query) or index.is_possible(id, query)
+}
+
+proof fn match_can_pass(index: Index, id: Text, query: [Condition]) {
+  claim is_match(index, id, query)
+    == (index.has(id) and every field: Text { index.can_pass(id, query, field) })
 }

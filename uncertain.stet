@@ -234,17 +234,15 @@ pub fn Index.remove(edit self, id: Str) -> ignorable Bool {
 
   row = @records.position(id) else return false
   record = @records.value_at(row)
-  @postings.remove(row, record, record.fields.keys())
-  prove @postings.says_nothing_of(row)
+  @postings.remove_row(row, record)
 
   // The map is about to move its last record into the gap, which changes that record's row.
   last_row = @records.size - 1
   if row != last_row {
     moved = @records.value_at(last_row)
-    fields = moved.fields.keys()
-    @postings.remove(last_row, moved, fields)
-    prove @postings.says_nothing_of(row) and @postings.says_nothing_of(last_row)
-    @postings.add(row, moved, fields)
+    @postings.remove_row(last_row, moved)
+    prove @postings.says_nothing_of(row)
+    @postings.add(row, moved, moved.fields.keys())
     prove every field: Text { @postings.files(row, field, moved.get(field)) }
   }
 
@@ -372,6 +370,8 @@ spec fn Index.is_among(self, id: Text, rows: [Size]) -> Bool {
 // The postings have an entry for each listed option of each record, and no others. So they never
 // hide a match, and an entry is always there to be removed.
 spec fn are_exact(postings: Postings, records: Map<Text, Description>) -> Bool {
+  opaque  // Most proofs about an Index don't need this, and it slows them down.
+
   every row: Size {
     every field: Text { postings.files(row, field, options_at(records, row, field)) }
   }

@@ -54,6 +54,20 @@ pub fn Postings.remove(edit self, row: Size, record: Description, fields: [Text]
   }
 }
 
+// Removes all of a row's entries.
+pub fn Postings.remove_row(edit self, row: Size, record: Description) {
+  proved require every field: Text { @files(row, field, record.get(field)) }
+
+  claim @has_removed(row, record.fields.keys(), old self)
+  claim @says_nothing_of(row)
+
+  fields = record.fields.keys()
+
+  // A field that the record doesn't mention has no entries to begin with.
+  prove every field: Text { fields.has(field) or @files(row, field, anything) }
+  @remove(row, record, fields)
+}
+
 // Returns the rows below `count` that might match.
 pub fn Postings.candidates(self, wanted: Description, count: Size) -> List<Size> {
   claim result.all_distinct(row => row) and every row in result { row < count }
