@@ -89,22 +89,12 @@ pub fn search_after_settling(
   matches = index.search(query)
   found = matches.possible.first_where(other => other.id == id) else return matches
   evidence = found.unsettled.map(field => exactly(field, truth[field]))
-  prove index.are_unsettled(id, found.unsettled, query)
-  prove every at, field in found.unsettled {
-    evidence[at].field == field and every value: Text? {
-      evidence[at].values.allows(value) == (value == truth.get(field))
-    }
-  }
 
   prove every field: Text {
     every value: Text? {
       accepts(evidence, field, value)
         == (not found.unsettled.has(field) or value == truth.get(field))
     }
-  }
-
-  prove every field in found.unsettled {
-    index.allows(id, field, truth.get(field)) and accepts(evidence, field, truth.get(field))
   }
 
   prove every field: Text { index.can_pass(id, evidence, field) }

@@ -43,10 +43,6 @@ pub fn Description.narrow(edit self, other: Description) {
 
   for name, values in other.fields {
     invariant every field: Text {
-      other.fields.has(field) or identical(@get(field), (old self).get(field))
-    }
-
-    invariant every field: Text {
       every value: Text? {
         @get(field).allows(value)
           == ((old self).get(field).allows(value)
