@@ -126,6 +126,20 @@ fn random_conditions(edit rng: random.Rng) -> List<Condition> {
   })
 }
 
+fn search_by_scanning(index: Index, conditions: [Condition]) -> Matches {
+  query = Query(conditions)
+  var matches = Matches { certain: [], possible: [] }
+  for id in index.ids() {
+    match query.judge(index.records[id]) {
+      :certain => matches.certain.push(id)
+      :possible(unsettled) => matches.possible.push(PossibleMatch { id, unsettled })
+      :excluded => {}
+    }
+  }
+
+  matches
+}
+
 // The postings that these records would have if none had ever been narrowed or removed.
 fn fresh_postings(index: Index) -> Postings {
   var postings = Postings()
@@ -148,8 +162,7 @@ test "the postings change no answer while hundreds of records come and go" {
 
     if step % 20 == 0 {
       query = random_conditions(edit rng)
-      unindexed = Index { ..index, postings: Postings() }
-      expect index.search(query) == unindexed.search(query)
+      expect index.search(query) == search_by_scanning(index, query)
       expect index.postings == fresh_postings(index)
     }
   }
