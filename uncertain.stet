@@ -276,6 +276,9 @@ pub fn Index.search(self, conditions: [Condition]) -> Matches {
   claim is_ascending(result.certain) and is_ascending(result.possible.map(found => found.id))
   claim every found in result.possible { are_in_order(found.unsettled, conditions) }
 
+  // Judging every record would give the same answers, so only this would notice.
+  claim Query.judge.calls.size <= @postings.candidates(Query(conditions).wanted, @records.size).size
+
   query = Query(conditions)
   rows = @postings.candidates(query.wanted, @records.size)
   var matches = Matches { certain: [], possible: [] }
