@@ -2,7 +2,7 @@
 // machine's speed doesn't matter.
 
 import runtime
-import uncertain { Index, exactly, none_of, one_of }
+import uncertain { Condition, Index, exactly, none_of, one_of, unknown }
 
 fn work_so_far() -> Int {
   runtime.read(:test_steps) else panic("tests count their steps")
@@ -27,5 +27,60 @@ test "ruling out a vocabulary one value at a time takes linear work" {
     index.add("pot", [one_of("maker", makers)])
     for maker in makers[1..] { index.narrow("pot", [none_of("maker", [maker])]) }
     expect index.search([exactly("maker", makers[0])]).certain == ["pot"]
+  })
+}
+
+// The ways that a record can be large.
+type Bulk = options | ruled_out | fields
+
+fn large_record(bulk: Bulk, size: Size) -> List<Condition> {
+  match bulk {
+    :options => [one_of("maker", names(size))]
+    :ruled_out => [none_of("maker", names(size))]
+    :fields => names(size).map(field => one_of(field, ["yes", "no"]))
+  }
+}
+
+// The kinds of short evidence that leave a large record large.
+type Clue = rule_out | rule_out_again | rule_out_unlisted | nothing_new | other_field | impossible
+
+fn nth_clue(clue: Clue, n: Int) -> Condition {
+  match clue {
+    :rule_out => none_of("maker", ["name {n}"])
+    :rule_out_again => none_of("maker", ["name 1"])
+    :rule_out_unlisted => none_of("maker", ["stranger {n}"])
+    :nothing_new => unknown("maker")
+    :other_field => exactly("name {n}", "yes")
+    :impossible => one_of("maker", [])
+  }
+}
+
+test "any run of short evidence about any large record takes linear work" {
+  bulk = each(Bulk.all)
+  clue = each(Clue.all)
+  expect_linear(size => {
+    var index = Index.new()
+    index.add("pot", large_record(bulk, size))
+    for n in 1..size {
+      index.narrow("pot", [nth_clue(clue, n)]) catch _ { expect clue == :impossible }
+    }
+  })
+}
+
+type Call = add | narrow | search
+
+test "any call with a long list of conditions takes linear work" {
+  bulk = each(Bulk.all)
+  clue = each(Clue.all)
+  call = each(Call.all)
+  expect_linear(size => {
+    var index = Index.new(), conditions = large_record(bulk, size)
+    index.add("pot", conditions)
+    for n in 1..size { conditions.push(nth_clue(clue, n)) }
+    match call {
+      :add => index.add("urn", conditions) catch _ { expect clue == :impossible }
+      :narrow => index.narrow("pot", conditions) catch _ { expect clue == :impossible }
+      :search => _ = index.search(conditions)
+    }
   })
 }
