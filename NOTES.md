@@ -19,3 +19,4 @@
 - Any text can be an id, a field or a value. An empty value is a value like any other, and doesn't mean unknown.
 - If several fields would be left empty, the refusal names the one that the conditions mention first.
 - If the id is taken (for `add`) or missing (for `narrow`), the refusal says that, even if a field would be left empty too.
+- The values in a set that `options` or `get` returns are in no particular order.

@@ -219,11 +219,9 @@ pub fn Index.narrow(edit self, id: Str, evidence: [Condition]) fails NoSuchRecor
     fail NoOptionsLeft { id, field }
   }
 
-  fields = limits.fields.keys()
   edit record = @records.value_at(row)
-  @postings.remove(row, record, fields)
+  @postings.narrow(row, record, limits)
   record.narrow(limits)
-  @postings.add(row, record, fields)
 }
 
 // Removes a record, and returns whether there was one. To withdraw evidence, remove the record and
@@ -371,7 +369,7 @@ spec fn Index.is_among(self, id: Text, rows: [Size]) -> Bool {
 }
 
 // The postings have an entry for each listed option of each record, and no others. So they never
-// hide a match, and an entry is always there to be removed.
+// hide a match.
 spec fn are_exact(postings: Postings, records: Map<Text, Description>) -> Bool {
   opaque  // Most proofs about an Index don't need this, and it slows them down.
 

@@ -38,6 +38,61 @@ pub fn Postings.add(edit self, row: Size, record: Description, fields: [Text]) {
   }
 }
 
+// Files a row under the options that the limits leave it. Call this before narrowing the record.
+pub fn Postings.narrow(edit self, row: Size, record: Description, limits: Description) {
+  proved require every field: Text { @files(row, field, record.get(field)) }
+
+  claim every field: Text {
+    @files_both(row, field, record.get(field), limits.get(field))
+  }
+
+  claim every other: Size {
+    every field: Text { other == row or @is_same_at(other, field, old self) }
+  }
+
+  for name, limit in limits.fields {
+    invariant every field: Text {
+      if _rest.has(field) {
+        @files(row, field, record.get(field))
+      } else {
+        @files_both(row, field, record.get(field), limits.get(field))
+      }
+    }
+
+    invariant every other: Size {
+      every field: Text { other == row or @is_same_at(other, field, old self) }
+    }
+
+    @restrict(row, name, record.get(name), limit)
+  }
+}
+
+// Touches only the entries that change, since a field may have far more options than the limit
+// names.
+fn Postings.restrict(edit self, row: Size, field: Text, options: Values, limit: Values) {
+  proved require @files(row, field, options)
+
+  claim @files_both(row, field, options, limit)
+  claim every other: Size {
+    every name: Text {
+      (other == row and name == field) or @is_same_at(other, name, old self)
+    }
+  }
+
+  match options {
+    :one_of(listed) => {
+      edit column = @columns.get(field) else never
+      match limit {
+        :one_of(kept) => column.remove_options(row, listed.difference(kept))
+        :none_of(ruled_out) => column.remove_options(row, ruled_out)
+      }
+    }
+    :none_of(ruled_out) => if limit is :one_of(listed) {
+      @columns.get_or_insert(field, Column {}).add(row, listed.difference(ruled_out))
+    }
+  }
+}
+
 // Undoes `add`, so it has to be called before these fields of the record change.
 pub fn Postings.remove(edit self, row: Size, record: Description, fields: [Text]) {
   proved require fields.all_distinct(field => field)
@@ -125,18 +180,30 @@ fn Column.remove(edit self, row: Size, values: Values) {
     }
   }
 
+  if values is :one_of(options) { @remove_options(row, options) }
   @listed.remove(row)
-  :one_of(options) = values else return
+}
+
+// The row needn't have all of these, since evidence may rule out a value that it never had.
+fn Column.remove_options(edit self, row: Size, options: Set<Text>) {
+  claim identical(@listed, old @listed)
+  claim every other: Size {
+    every value: Text {
+      @holds(other, value)
+        == ((old self).holds(other, value) and not (other == row and options.has(value)))
+    }
+  }
+
   for option in options {
     invariant every other: Size {
       every value: Text {
         @holds(other, value)
-          == ((old self).holds(other, value) and (other != row or _rest.has(value)))
+          == ((old self).holds(other, value)
+            and not (other == row and options.has(value) and not _rest.has(value)))
       }
     }
 
-    prove @holds(row, option)
-    edit rows = @holders.get(option) else never
+    edit rows = @holders.get(option) else continue
     rows.remove(row)
     if rows.is_empty() { @holders.swap_remove(option) }
   }
@@ -182,6 +249,26 @@ pub spec fn Postings.holds(self, row: Size, field: Text, value: Text) -> Bool {
 pub spec fn Postings.files(self, row: Size, field: Text, options: Values) -> Bool {
   @lists(row, field) == (options is :one_of(_))
     and every value: Text { @holds(row, field, value) == options.lists(value) }
+}
+
+// The same, for the options that are in both sets.
+pub spec fn Postings.files_both(
+  self,
+  row: Size,
+  field: Text,
+  ours: Values,
+  theirs: Values,
+) -> Bool {
+  is_listed = ours is :one_of(_) or theirs is :one_of(_)
+  @lists(row, field) == is_listed and every value: Text {
+    @holds(row, field, value) == (is_listed and ours.allows(value) and theirs.allows(value))
+  }
+}
+
+// Whether the row's field has the entries that it had before.
+pub spec fn Postings.is_same_at(self, row: Size, field: Text, before: Postings) -> Bool {
+  @lists(row, field) == before.lists(row, field)
+    and every value: Text { @holds(row, field, value) == before.holds(row, field, value) }
 }
 
 // Whether the postings say that the row's field can't hold this value.

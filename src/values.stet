@@ -65,12 +65,24 @@ pub fn Values.restrict(edit self, other: Values) {
   }
 
   match edit self {
-    :one_of(listed) => listed.retain(value => other.has(value))
+    :one_of(listed) => match other {
+      :one_of(kept) => listed.retain_all(kept)
+      :none_of(ruled_out) => remove_each(edit listed, ruled_out)
+    }
     :none_of(ruled_out) => match other {
       :one_of(listed) => self = :one_of(listed.difference(ruled_out))
       :none_of(more) => ruled_out.add_all(more)
     }
   }
+}
+
+// Set's own `remove_all` would visit every option, however few are ruled out.
+fn remove_each(edit options: Set<Text>, ruled_out: Set<Text>) {
+  claim every value: Text {
+    options.has(value) == ((old options).has(value) and not ruled_out.has(value))
+  }
+
+  for value in ruled_out { options.swap_remove(value) }
 }
 
 // Names the values that can show how two sets differ, so that the prover tries them.
