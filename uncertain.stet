@@ -174,7 +174,7 @@ pub fn Index.add(edit self, id: Str, facts: [Condition]) fails DuplicateId | NoO
   record = Description.of(facts)
   if Description.of([]).conflict_with(record) is some(field) { fail NoOptionsLeft { id, field } }
 
-  @postings.add(@records.size, record, record.fields.keys())
+  @postings.add(@records.size, record)
   @records[id] = record
 }
 
@@ -232,15 +232,15 @@ pub fn Index.remove(edit self, id: Str) -> ignorable Bool {
 
   row = @records.position(id) else return false
   record = @records.value_at(row)
-  @postings.remove_row(row, record)
+  @postings.remove(row, record)
 
   // The map is about to move its last record into the gap, which changes that record's row.
   last_row = @records.size - 1
   if row != last_row {
     moved = @records.value_at(last_row)
-    @postings.remove_row(last_row, moved)
+    @postings.remove(last_row, moved)
     prove @postings.says_nothing_of(row)
-    @postings.add(row, moved, moved.fields.keys())
+    @postings.add(row, moved)
     prove every field: Text { @postings.files(row, field, moved.get(field)) }
   }
 

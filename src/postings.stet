@@ -25,16 +25,21 @@ pub fn Postings.new() -> Postings {
   Postings { columns: Map() }
 }
 
-// Files a row under its record's options for these fields.
-pub fn Postings.add(edit self, row: Size, record: Description, fields: [Text]) {
-  claim @has_added(row, record, fields, old self)
+// Files a new row under its record's options.
+pub fn Postings.add(edit self, row: Size, record: Description) {
+  proved require @says_nothing_of(row)
 
-  for at, field in fields {
-    invariant @has_added(row, record, fields[..at], old self)
+  claim every field: Text { @files(row, field, record.get(field)) }
+  claim @is_same_except(row, old self)
 
-    if record.get(field) is :one_of(options) {
-      @columns.get_or_insert(field, Column {}).add(row, options)
+  for name, values in record.fields {
+    invariant every field: Text {
+      @files(row, field, if _rest.has(field) { anything } else { record.get(field) })
     }
+
+    invariant @is_same_except(row, old self)
+
+    if values is :one_of(options) { @columns.get_or_insert(name, Column {}).add(row, options) }
   }
 }
 
@@ -46,9 +51,7 @@ pub fn Postings.narrow(edit self, row: Size, record: Description, limits: Descri
     @files_both(row, field, record.get(field), limits.get(field))
   }
 
-  claim every other: Size {
-    every field: Text { other == row or @is_same_at(other, field, old self) }
-  }
+  claim @is_same_except(row, old self)
 
   for name, limit in limits.fields {
     invariant every field: Text {
@@ -59,9 +62,7 @@ pub fn Postings.narrow(edit self, row: Size, record: Description, limits: Descri
       }
     }
 
-    invariant every other: Size {
-      every field: Text { other == row or @is_same_at(other, field, old self) }
-    }
+    invariant @is_same_except(row, old self)
 
     @restrict(row, name, record.get(name), limit)
   }
@@ -93,34 +94,24 @@ fn Postings.restrict(edit self, row: Size, field: Text, options: Values, limit: 
   }
 }
 
-// Undoes `add`, so it has to be called before these fields of the record change.
-pub fn Postings.remove(edit self, row: Size, record: Description, fields: [Text]) {
-  proved require fields.all_distinct(field => field)
-  proved require every field in fields { @files(row, field, record.get(field)) }
-
-  claim @has_removed(row, fields, old self)
-
-  for at, field in fields {
-    invariant @has_removed(row, fields[..at], old self)
-
-    edit column = @columns.get(field) else continue
-    column.remove(row, record.get(field))
-    if column.listed.is_empty() { @columns.swap_remove(field) }
-  }
-}
-
 // Removes all of a row's entries.
-pub fn Postings.remove_row(edit self, row: Size, record: Description) {
+pub fn Postings.remove(edit self, row: Size, record: Description) {
   proved require every field: Text { @files(row, field, record.get(field)) }
 
-  claim @has_removed(row, record.fields.keys(), old self)
   claim @says_nothing_of(row)
+  claim @is_same_except(row, old self)
 
-  fields = record.fields.keys()
+  for name, values in record.fields {
+    invariant every field: Text {
+      @files(row, field, if _rest.has(field) { record.get(field) } else { anything })
+    }
 
-  // A field that the record doesn't mention has no entries to begin with.
-  prove every field: Text { fields.has(field) or @files(row, field, anything) }
-  @remove(row, record, fields)
+    invariant @is_same_except(row, old self)
+
+    edit column = @columns.get(name) else continue
+    column.remove(row, values)
+    if column.listed.is_empty() { @columns.swap_remove(name) }
+  }
 }
 
 // Returns the rows below `count` that might match.
@@ -283,36 +274,10 @@ pub spec fn Postings.excludes(self, row: Size, wanted: Description) -> Bool {
   }
 }
 
-// Whether the only change is that the row gained the record's entries for these fields.
-pub spec fn Postings.has_added(
-  self,
-  added: Size,
-  record: Description,
-  fields: [Text],
-  before: Postings,
-) -> Bool {
-  every row: Size {
-    every field: Text {
-      is_added = row == added and fields.has(field)
-      @lists(row, field)
-          == (before.lists(row, field) or (is_added and record.get(field) is :one_of(_)))
-        and every value: Text {
-          @holds(row, field, value)
-            == (before.holds(row, field, value) or (is_added and record.get(field).lists(value)))
-        }
-    }
-  }
-}
-
-// Whether the only change is that the row lost all its entries for these fields.
-pub spec fn Postings.has_removed(self, removed: Size, fields: [Text], before: Postings) -> Bool {
-  every row: Size {
-    every field: Text {
-      is_kept = row != removed or not fields.has(field)
-      @lists(row, field) == (before.lists(row, field) and is_kept) and every value: Text {
-        @holds(row, field, value) == (before.holds(row, field, value) and is_kept)
-      }
-    }
+// Whether every other row has the entries that it had before.
+pub spec fn Postings.is_same_except(self, row: Size, before: Postings) -> Bool {
+  every other: Size {
+    every field: Text { other == row or @is_same_at(other, field, before) }
   }
 }
 

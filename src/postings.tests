@@ -1,7 +1,5 @@
 import ../uncertain { Condition, exactly, none_of, one_of }
 
-const both_fields: List<Text> = ["region", "material"]
-
 fn records() -> List<Description> {
   [
     Description.of([exactly("region", "Attica"), exactly("material", "clay")]),
@@ -13,7 +11,7 @@ fn records() -> List<Description> {
 
 fn filed() -> Postings {
   var postings = Postings()
-  for row, record in records() { postings.add(row, record, both_fields) }
+  for row, record in records() { postings.add(row, record) }
   postings
 }
 
@@ -29,9 +27,9 @@ test "rows whose listed options all miss aren't candidates" {
 
 test "removed rows leave nothing behind" {
   var postings = filed()
-  postings.remove(2, records()[2], both_fields)
+  postings.remove(2, records()[2])
   expect postings.columns["region"].holders.keys() == ["Attica", "Crete"]
 
-  for row in [0, 1, 3] { postings.remove(row, records()[row], both_fields) }
+  for row in [0, 1, 3] { postings.remove(row, records()[row]) }
   expect postings.columns.is_empty()
 }
