@@ -1,7 +1,7 @@
 // Checks that a record gives back the memory of the options that it loses.
 
 import tasks
-import uncertain { Index, exactly, one_of }
+import uncertain { Condition, Index, exactly, none_of, one_of }
 
 const makers: List<Text> = List.filled_by(500, n => "maker {n}")
 
@@ -21,5 +21,33 @@ test "a settled field doesn't keep room for its whole vocabulary" {
   expect_to_fit((index, id) => {
     index.add(id, [one_of("maker", makers)])
     index.narrow(id, [exactly("maker", makers[0])])
+  })
+}
+
+// Evidence can name the options that are left, or those that it rules out.
+type Wording = left | ruled_out
+
+// Goes from all of the makers to just the first, dropping `batch` of them at a time.
+fn path_to_first_maker(wording: Wording, batch: Size) -> List<Condition> {
+  var path: List<Condition> = [one_of("maker", makers)], count = makers.size
+  while count > 1 {
+    left = max(count - batch, 1)
+    path.push(match wording {
+      :left => one_of("maker", makers[..left])
+      :ruled_out => none_of("maker", makers[left..count])
+    })
+
+    count = left
+  }
+
+  path
+}
+
+test "however a field is narrowed, it keeps no room for the options that it lost" {
+  path = path_to_first_maker(each(Wording.all), each(40, 300, 499))
+  expect_to_fit((index, id) => index.add(id, path))
+  expect_to_fit((index, id) => {
+    index.add(id, [])
+    for evidence in path.chunks(1) { index.narrow(id, evidence) }
   })
 }
