@@ -65,9 +65,16 @@ pub fn Values.restrict(edit self, other: Values) {
   }
 
   match edit self {
-    :one_of(listed) => match other {
-      :one_of(kept) => listed.retain_all(kept)
-      :none_of(ruled_out) => remove_each(edit listed, ruled_out)
+    :one_of(listed) => {
+      size_before = listed.size
+      match other {
+        :one_of(kept) => listed.retain_all(kept)
+        :none_of(ruled_out) => remove_each(edit listed, ruled_out)
+      }
+
+      // A set keeps its room until it's shrunk, and that visits every option. Shrinking only when
+      // the size drops below a power of two keeps the total work linear.
+      if listed.size.bit_width() < size_before.bit_width() { listed.shrink_to_fit() }
     }
     :none_of(ruled_out) => match other {
       :one_of(listed) => self = :one_of(listed.difference(ruled_out))
