@@ -84,3 +84,14 @@ test "any call with a long list of conditions takes linear work" {
     }
   })
 }
+
+test "removing records newest first takes linear work, though a large one was added after them" {
+  expect_linear(size => {
+    var index = Index.new()
+    ids = names(size)
+    for id in ids { index.add(id, [exactly("maker", id)]) }
+    index.add("pot", [one_of("maker", names(size))])
+    for id in reverse ids { index.remove(id) }
+    expect index.ids() == ["pot"]
+  })
+}
