@@ -1,6 +1,7 @@
 // Checks that a job's work grows no faster than its input. The test runner counts the work, so the
 // machine's speed doesn't matter.
 
+import random
 import runtime
 import uncertain { Condition, Index, exactly, none_of, one_of, unknown }
 
@@ -93,5 +94,50 @@ test "removing records newest first takes linear work, though a large one was ad
     index.add("pot", [one_of("maker", names(size))])
     for id in reverse ids { index.remove(id) }
     expect index.ids() == ["pot"]
+  })
+}
+
+type Order = oldest_first | newest_first | shuffled
+type Change = remove | replace | narrow
+
+test "a large record doesn't slow down changes to the others, wherever it is" {
+  bulk = each(Bulk.all)
+  percent_before = each(0, 50, 100)
+  order = each(Order.all)
+  change = each(Change.all)
+  expect_linear(size => {
+    var index = Index.new(), ids = names(size), rng = random.new(1)
+    before = size * percent_before / 100
+    for id in ids[..before] { index.add(id, [one_of("maker", [id, "Exekias"])]) }
+    index.add("pot", large_record(bulk, size))
+    for id in ids[before..] { index.add(id, [one_of("maker", [id, "Exekias"])]) }
+
+    match order {
+      :oldest_first => {}
+      :newest_first => ids.reverse()
+      :shuffled => rng.shuffle(edit ids)
+    }
+
+    for id in ids {
+      match change {
+        :remove => index.remove(id)
+        :replace => {
+          index.remove(id)
+          index.add(id, [exactly("maker", id)])
+        }
+        :narrow => index.narrow(id, [exactly("maker", id)])
+      }
+    }
+  })
+}
+
+test "removed records don't slow down a search" {
+  query = [each(exactly("maker", "Exekias"), none_of("maker", ["Exekias"]))]
+  expect_linear(size => {
+    var index = Index.new()
+    for id in names(size) { index.add(id, [exactly("maker", id)]) }
+    index.add("pot", [])
+    for id in names(size) { index.remove(id) }
+    for _ in 0..size { expect index.search(query).possible.size == 1 }
   })
 }
