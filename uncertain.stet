@@ -11,6 +11,7 @@ import ./src/condition { accepts, are_in_order, first_mention }
 import ./src/description { Description }
 import ./src/postings { Postings }
 import ./src/query as queries { Query }
+import ./src/rows { Rows }
 import ./src/values as value_sets
 
 // A set of values: `:one_of(set)`, or `:none_of(set)` for every value but those.
@@ -81,15 +82,17 @@ NoOptionsLeft is Shown {
 // Holds records, each under an id that the caller chooses.
 pub type Index {
   records: Map<Text, Description>,
-  postings: Postings,  // A record's row is its position in `records`.
+  rows: Rows,  // The row for each position in `records`.
+  postings: Postings,
 }
   claim every _, record in @records { record.has_options() }
-  claim are_exact(@postings, @records)
+  claim @rows.count == @records.size
+  claim are_exact(@postings, @records, @rows)
 
 pub fn Index.new() -> Index {
   claim every id: Text { not result.has(id) }
 
-  Index { records: Map(), postings: Postings() }
+  Index { records: Map(), rows: Rows(), postings: Postings() }
 }
 
 pub fn Index.size(self) -> Size {
@@ -174,8 +177,24 @@ pub fn Index.add(edit self, id: Str, facts: [Condition]) fails DuplicateId | NoO
   record = Description.of(facts)
   if Description.of([]).conflict_with(record) is some(field) { fail NoOptionsLeft { id, field } }
 
-  @postings.add(@records.size, record)
+  row = @rows.push()
+  @postings.add(row, record)
+  prove every other in 0..@records.size {
+    @rows.at(other) != row
+      and (old @postings).files_record(@rows.at(other), @records.value_at(other))
+  }
+
+  prove every other in 0..@records.size {
+    @postings.files_record(@rows.at(other), @records.value_at(other))
+  }
+
+  prove every other: Size { @rows.in_use.has(other) or @postings.says_nothing_of(other) }
   @records[id] = record
+  prove every other in 0..old @records.size {
+    identical(@records.value_at(other), (old @records).value_at(other))
+  }
+
+  prove @postings.files_record(row, @records.value_at(old @records.size))
 }
 
 // Drops the options that the evidence rules out. If that would leave a field with none, it refuses
@@ -213,15 +232,39 @@ pub fn Index.narrow(edit self, id: Str, evidence: [Condition]) fails NoSuchRecor
 
   claim @is_same_except(id, old self)
 
-  row = @records.position(id) else fail NoSuchRecord { id }
+  position = @records.position(id) else fail NoSuchRecord { id }
   limits = Description.of(evidence)
-  if @records.value_at(row).conflict_with(limits) is some(field) {
+  if @records.value_at(position).conflict_with(limits) is some(field) {
     fail NoOptionsLeft { id, field }
   }
 
-  edit record = @records.value_at(row)
-  @postings.narrow(row, record, limits)
+  edit record = @records.value_at(position)
+  @postings.narrow(@rows.at(position), record, limits)
   record.narrow(limits)
+  prove every field: Text {
+    @postings.files(@rows.at(position), field, record.get(field))
+  } by {
+    files_intersection(
+      @postings,
+      @rows.at(position),
+      field,
+      (old @records).value_at(position).get(field),
+      limits.get(field),
+      record.get(field),
+    )
+  }
+
+  prove every other in 0..@records.size {
+    other == position
+      or (@rows.at(other) != @rows.at(position)
+        and identical(@records.value_at(other), (old @records).value_at(other)))
+  }
+
+  prove every other in 0..@records.size {
+    other == position or @postings.files_record(@rows.at(other), (old @records).value_at(other))
+  }
+
+  prove every other: Size { @rows.in_use.has(other) or @postings.says_nothing_of(other) }
 }
 
 // Removes a record, and returns whether there was one. To withdraw evidence, remove the record and
@@ -230,34 +273,23 @@ pub fn Index.remove(edit self, id: Str) -> ignorable Bool {
   claim result == (old self).has(id) and not @has(id)
   claim @is_same_except(id, old self)
 
-  row = @records.position(id) else return false
-  record = @records.value_at(row)
-  @postings.remove(row, record)
-
-  // The map is about to move its last record into the gap, which changes that record's row.
-  last_row = @records.size - 1
-  if row != last_row {
-    moved = @records.value_at(last_row)
-    @postings.remove(last_row, moved)
-    prove @postings.says_nothing_of(row)
-    @postings.add(row, moved)
-    prove every field: Text { @postings.files(row, field, moved.get(field)) }
+  position = @records.position(id) else return false
+  @postings.remove(@rows.at(position), @records.value_at(position))
+  prove every other in 0..@records.size {
+    other == position or @rows.at(other) != @rows.at(position)
   }
 
-  prove @postings.says_nothing_of(last_row)
-  prove every other: Size {
-    every field: Text {
-      other == row
-        or other == last_row
-        or @postings.files(other, field, options_at(old @records, other, field))
-    }
+  prove every other in 0..@records.size {
+    other == position or @postings.files_record(@rows.at(other), @records.value_at(other))
   }
 
+  @rows.swap_remove(position)
+  prove every other: Size { @rows.in_use.has(other) or @postings.says_nothing_of(other) }
   @records.swap_remove(id)
   prove every other in 0..@records.size {
     identical(
       @records.value_at(other),
-      (old @records).value_at(if other == row { last_row } else { other }),
+      (old @records).value_at(if other == position { @records.size } else { other }),
     )
   }
 
@@ -275,10 +307,10 @@ pub fn Index.search(self, conditions: [Condition]) -> Matches {
   claim every found in result.possible { are_in_order(found.unsettled, conditions) }
 
   // Judging every record would give the same answers, so only this would notice.
-  claim Query.judge.calls.size <= @postings.candidates(Query(conditions).wanted, @records.size).size
+  claim Query.judge.calls.size <= @postings.candidates(Query(conditions).wanted, @rows.in_use).size
 
   query = Query(conditions)
-  rows = @postings.candidates(query.wanted, @records.size)
+  rows = @postings.candidates(query.wanted, @rows.in_use)
   var matches = Matches { certain: [], possible: [] }
   for at, row in rows {
     invariant every other: Text {
@@ -299,8 +331,9 @@ pub fn Index.search(self, conditions: [Condition]) -> Matches {
     invariant matches.certain.all_distinct(other => other)
       and matches.possible.all_distinct(found => found.id)
 
-    id = @records.key_at(row)
-    match query.judge(@records.value_at(row)) {
+    position = @rows.position_of(row)
+    id = @records.key_at(position)
+    match query.judge(@records.value_at(position)) {
       :certain => matches.certain.push(id)
       :possible(unsettled) => matches.possible.push(PossibleMatch { id, unsettled })
       :excluded => {}
@@ -312,7 +345,7 @@ pub fn Index.search(self, conditions: [Condition]) -> Matches {
     @is_among(id, rows)
       or (queries.is_excluded(record, conditions) and not queries.is_certain(record, conditions))
   } by {
-    skipped_is_excluded(@postings, @records.position(id) else never, record, query)
+    skipped_is_excluded(@postings, @rows.at(@records.position(id) else never), record, query)
   }
 
   matches.certain.sort()
@@ -365,27 +398,24 @@ pub spec fn Index.is_same_except(self, id: Text, before: Index) -> Bool {
 
 // Whether the record is in one of these rows.
 spec fn Index.is_among(self, id: Text, rows: [Size]) -> Bool {
-  any row in rows { @records.position(id) == row }
+  @records.position(id) is some(position) and rows.has(@rows.at(position))
 }
 
 // The postings have an entry for each listed option of each record, and no others. So they never
 // hide a match.
-spec fn are_exact(postings: Postings, records: Map<Text, Description>) -> Bool {
+spec fn are_exact(postings: Postings, records: Map<Text, Description>, rows: Rows) -> Bool {
   opaque  // Most proofs about an Index don't need this, and it slows them down.
 
-  every row: Size {
-    every field: Text { postings.files(row, field, options_at(records, row, field)) }
-  }
-}
-
-// A row that has no record is filed like one whose fields are all unknown.
-spec fn options_at(records: Map<Text, Description>, row: Size, field: Text) -> Values {
-  if row < records.size { records.value_at(row).get(field) } else { value_sets.anything }
+  rows.count == records.size
+    and (every row: Size { rows.in_use.has(row) or postings.says_nothing_of(row) })
+    and every position in 0..records.size {
+      postings.files_record(rows.at(position), records.value_at(position))
+    }
 }
 
 proof fn skipped_is_excluded(postings: Postings, row: Size, record: Description, query: Query) {
   require record.has_options()
-  require every field: Text { postings.files(row, field, record.get(field)) }
+  require postings.files_record(row, record)
 
   claim if postings.excludes(row, query.wanted) {
     queries.is_excluded(record, query.conditions)
@@ -398,4 +428,22 @@ proof fn skipped_is_excluded(postings: Postings, row: Size, record: Description,
       not record.can_pass(query.conditions, field) and record.can_fail(query.conditions, field)
     }
   }
+}
+
+proof fn files_intersection(
+  postings: Postings,
+  row: Size,
+  field: Text,
+  ours: Values,
+  theirs: Values,
+  both: Values,
+) {
+  require postings.files_both(row, field, ours, theirs)
+  require every value: Text? {
+    both.allows(value) == (ours.allows(value) and theirs.allows(value))
+  }
+
+  claim postings.files(row, field, both)
+
+  prove both.allows(none) == (ours.allows(none) and theirs.allows(none))
 }

@@ -143,7 +143,7 @@ fn search_by_scanning(index: Index, conditions: [Condition]) -> Matches {
 // The postings that these records would have if none had ever been narrowed or removed.
 fn fresh_postings(index: Index) -> Postings {
   var postings = Postings()
-  for row, record in index.records.values() { postings.add(row, record) }
+  for position, record in index.records.values() { postings.add(index.rows.at(position), record) }
   postings
 }
 

@@ -29,7 +29,7 @@ pub fn Postings.new() -> Postings {
 pub fn Postings.add(edit self, row: Size, record: Description) {
   proved require @says_nothing_of(row)
 
-  claim every field: Text { @files(row, field, record.get(field)) }
+  claim @files_record(row, record)
   claim @is_same_except(row, old self)
 
   for name, values in record.fields {
@@ -45,7 +45,7 @@ pub fn Postings.add(edit self, row: Size, record: Description) {
 
 // Files a row under the options that the limits leave it. Call this before narrowing the record.
 pub fn Postings.narrow(edit self, row: Size, record: Description, limits: Description) {
-  proved require every field: Text { @files(row, field, record.get(field)) }
+  proved require @files_record(row, record)
 
   claim every field: Text {
     @files_both(row, field, record.get(field), limits.get(field))
@@ -96,7 +96,7 @@ fn Postings.restrict(edit self, row: Size, field: Text, options: Values, limit: 
 
 // Removes all of a row's entries.
 pub fn Postings.remove(edit self, row: Size, record: Description) {
-  proved require every field: Text { @files(row, field, record.get(field)) }
+  proved require @files_record(row, record)
 
   claim @says_nothing_of(row)
   claim @is_same_except(row, old self)
@@ -114,21 +114,24 @@ pub fn Postings.remove(edit self, row: Size, record: Description) {
   }
 }
 
-// Returns the rows below `count` that might match.
-pub fn Postings.candidates(self, wanted: Description, count: Size) -> List<Size> {
-  claim result.all_distinct(row => row) and every row in result { row < count }
-  claim every row: Size { row >= count or result.has(row) or @excludes(row, wanted) }
+// Returns those of the rows that might match.
+pub fn Postings.candidates(self, wanted: Description, rows: RowSet) -> List<Size> {
+  claim result.all_distinct(row => row) and every row in result { rows.has(row) }
+  claim every row: Size {
+    not rows.has(row) or result.has(row) or @excludes(row, wanted)
+  }
 
-  var excluded = RowSet()
+  var left = copy rows
   for field, acceptable in wanted.fields {
-    invariant every row: Size { not excluded.has(row) or @excludes(row, wanted) }
+    invariant every row: Size { not left.has(row) or rows.has(row) }
+    invariant every row: Size { not rows.has(row) or left.has(row) or @excludes(row, wanted) }
 
     if acceptable is :one_of(values) and @columns.get(field) is some(column) {
-      excluded.add_all(column.rows_without(values))
+      left.remove_all(column.rows_without(values))
     }
   }
 
-  excluded.missing_below(count)
+  left.list()
 }
 
 fn Column.add(edit self, row: Size, options: Set<Text>) {
@@ -254,6 +257,10 @@ pub spec fn Postings.files_both(
   @lists(row, field) == is_listed and every value: Text {
     @holds(row, field, value) == (is_listed and ours.allows(value) and theirs.allows(value))
   }
+}
+
+pub spec fn Postings.files_record(self, row: Size, record: Description) -> Bool {
+  every field: Text { @files(row, field, record.get(field)) }
 }
 
 // Whether the row's field has the entries that it had before.

@@ -15,7 +15,11 @@ fn filed() -> Postings {
   postings
 }
 
-fn candidates_for(query: [Condition]) -> List<Size> { filed().candidates(Description.of(query), 4) }
+fn candidates_for(query: [Condition]) -> List<Size> {
+  var rows = RowSet()
+  for row in 0..4 { rows.add(row) }
+  filed().candidates(Description.of(query), rows)
+}
 
 test "rows whose listed options all miss aren't candidates" {
   expect candidates_for([exactly("region", "Attica")]) == [0, 2, 3]

@@ -6,7 +6,7 @@ fn range_set(from: u8, to: u8) -> RowSet {
   rows
 }
 
-test "it behaves like a list of flags" (steps: List<Step>, count: u8) {
+test "it behaves like a list of flags" (steps: List<Step>) {
   var rows = RowSet.new(), flags = List.filled(256, false)
   for step in steps {
     match step {
@@ -19,8 +19,10 @@ test "it behaves like a list of flags" (steps: List<Step>, count: u8) {
         flags[row] = false
       }
       :add_range(from, to) => {
-        rows.add_all(range_set(from, to))
-        for row in from..to { flags[row] = true }
+        for row in from..to {
+          rows.add(row)
+          flags[row] = true
+        }
       }
       :remove_range(from, to) => {
         rows.remove_all(range_set(from, to))
@@ -29,13 +31,12 @@ test "it behaves like a list of flags" (steps: List<Step>, count: u8) {
     }
 
     expect rows.is_empty() == not flags.has(true)
-    expect rows.missing_below(count)
-      == List.filled_by(count, row => Size(row)).filter(row => not flags[row])
+    expect rows.list().sorted() == List.filled_by(256, row => Size(row)).filter(row => flags[row])
   }
 }
 
-expect range_set(0, 128).missing_below(130) == [128, 129]
-expect range_set(1, 63).missing_below(65) == [0, 63, 64]
+expect range_set(126, 130).list() == [126, 127, 128, 129]
+expect range_set(0, 128).list().size == 128
 
 test "a distant row takes just one word" {
   var rows = RowSet.new()
