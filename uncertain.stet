@@ -423,8 +423,7 @@ proof fn skipped_is_excluded(postings: Postings, row: Size, record: Description,
   }
 
   prove every field, acceptable in query.wanted.fields {
-    if acceptable is :one_of(values)
-        and (every value in values { postings.rules_out(row, field, value) }) {
+    if postings.misses(row, field, acceptable) {
       not record.can_pass(query.conditions, field) and record.can_fail(query.conditions, field)
     }
   }

@@ -116,15 +116,20 @@ pub fn Postings.remove(edit self, row: Size, record: Description) {
 
 // Returns those of the rows that might match.
 pub fn Postings.candidates(self, wanted: Description, rows: RowSet) -> List<Size> {
-  claim result.all_distinct(row => row) and every row in result { rows.has(row) }
+  claim result.all_distinct(row => row)
   claim every row: Size {
-    not rows.has(row) or result.has(row) or @excludes(row, wanted)
+    result.has(row) == (rows.has(row) and not @excludes(row, wanted))
   }
 
   var left = copy rows
   for field, acceptable in wanted.fields {
     invariant every row: Size { not left.has(row) or rows.has(row) }
     invariant every row: Size { not rows.has(row) or left.has(row) or @excludes(row, wanted) }
+    invariant every row: Size {
+      every done, values in wanted.fields {
+        _rest.has(done) or not (left.has(row) and @misses(row, done, values))
+      }
+    }
 
     if acceptable is :one_of(values) and @columns.get(field) is some(column) {
       left.remove_all(column.rows_without(values))
@@ -206,15 +211,14 @@ fn Column.remove_options(edit self, row: Size, options: Set<Text>) {
 // Returns the listed rows that have none of these values as an option.
 fn Column.rows_without(self, values: Set<Text>) -> RowSet {
   claim every row: Size {
-    not result.has(row) or every value in values { @rules_out(row, value) }
+    result.has(row) == (@listed.has(row) and every value in values { not @holds(row, value) })
   }
 
   var rows = @listed
   for value in values {
     invariant every row: Size {
-      if rows.has(row) {
-        @listed.has(row) and every done in values { _rest.has(done) or not @holds(row, done) }
-      }
+      rows.has(row)
+        == (@listed.has(row) and every done in values { _rest.has(done) or not @holds(row, done) })
     }
 
     if @holders.get(value) is some(holders) { rows.remove_all(holders) }
@@ -225,10 +229,6 @@ fn Column.rows_without(self, values: Set<Text>) -> RowSet {
 
 spec fn Column.holds(self, row: Size, value: Text) -> Bool {
   @holders.get(value) is some(rows) and rows.has(row)
-}
-
-spec fn Column.rules_out(self, row: Size, value: Text) -> Bool {
-  @listed.has(row) and not @holds(row, value)
 }
 
 pub spec fn Postings.lists(self, row: Size, field: Text) -> Bool {
@@ -269,16 +269,15 @@ pub spec fn Postings.is_same_at(self, row: Size, field: Text, before: Postings) 
     and every value: Text { @holds(row, field, value) == before.holds(row, field, value) }
 }
 
-// Whether the postings say that the row's field can't hold this value.
-pub spec fn Postings.rules_out(self, row: Size, field: Text, value: Text) -> Bool {
-  @columns.get(field) is some(column) and column.rules_out(row, value)
+// Whether the row's options and the acceptable values are both lists, with nothing in common.
+pub spec fn Postings.misses(self, row: Size, field: Text, acceptable: Values) -> Bool {
+  @lists(row, field)
+    and acceptable is :one_of(values)
+    and every value in values { not @holds(row, field, value) }
 }
 
-// Whether the postings rule out all the acceptable values of some field.
 pub spec fn Postings.excludes(self, row: Size, wanted: Description) -> Bool {
-  any field, acceptable in wanted.fields {
-    acceptable is :one_of(values) and every value in values { @rules_out(row, field, value) }
-  }
+  any field, acceptable in wanted.fields { @misses(row, field, acceptable) }
 }
 
 // Whether every other row has the entries that it had before.
