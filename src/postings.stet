@@ -15,7 +15,12 @@ type Column { listed: RowSet = RowSet(), holders: Map<Text, RowSet> = Map() }
     }
   }
 
+  // A value that no row has any more is dropped.
+  claim every _, rows in @holders { not rows.is_empty() }
+
 pub type Postings { columns: Map<Text, Column> }
+  // A field that no row lists any more is dropped.
+  claim every _, column in @columns { not column.listed.is_empty() }
 
 pub fn Postings.new() -> Postings {
   claim every row: Size {

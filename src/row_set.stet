@@ -3,8 +3,11 @@
 
 // Row r is bit r % 64 of the word for block r / 64. A block with no rows has no entry.
 pub type RowSet { words: Map<Block, u64> }
+  claim every _, word in @words { word != 0 }
+  claim @words.get(last_block) is none or @words.get(last_block) == 1
 
-type Block = Int where 0 <= it <= 1 << 50  // The largest Size, divided by 64.
+const last_block = 1 << 50  // Its only row is the largest Size.
+type Block = Int where 0 <= it <= last_block
 
 pub fn RowSet.new() -> RowSet {
   claim every row: Size { not result.has(row) }
@@ -13,10 +16,9 @@ pub fn RowSet.new() -> RowSet {
 }
 
 pub fn RowSet.is_empty(self) -> Bool {
-  claim if result {
-    every row: Size { not @has(row) }
-  }
+  claim result == every row: Size { not @has(row) }
 
+  prove every block, word in @words { @has(block * 64 + word.trailing_zeros()) }
   @words.is_empty()
 }
 
