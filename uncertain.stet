@@ -12,7 +12,7 @@ import ./src/description { Description }
 import ./src/postings { Postings }
 import ./src/query as queries { Query }
 import ./src/rows { Rows }
-import ./src/values as value_sets
+import ./src/values as value_sets { is_anything }
 
 // A set of values: `:one_of(set)`, or `:none_of(set)` for every value but those.
 pub type Values = value_sets.Values
@@ -138,8 +138,13 @@ pub fn Index.get(self, id: Str) -> List<Condition>? {
     }
   }
 
+  // No field is listed twice, and none that's listed is unknown.
+  claim if result is some(known) {
+    known.all_distinct(fact => fact.field) and every fact in known { not is_anything(fact.values) }
+  }
+
   facts = (try @records.get(id)).fields.map((field, values) => Condition { field, values })
-  facts.filter(fact => fact.values != value_sets.anything)
+  facts.filter(fact => not is_anything(fact.values))
 }
 
 // Stores a new record. The fields that its facts don't mention are unknown.

@@ -30,6 +30,12 @@ pub fn Values.has(self, value: Str) -> Bool {
   }
 }
 
+pub fn is_anything(values: Values) -> Bool {
+  claim result == every value: Text? { values.allows(value) }
+
+  anything.is_within(values)
+}
+
 // Whether some value is in both sets.
 pub fn Values.overlaps(self, other: Values) -> Bool {
   claim result == any value: Text? { @allows(value) and other.allows(value) }
