@@ -184,16 +184,7 @@ pub fn Index.add(edit self, id: Str, facts: [Condition]) fails DuplicateId | NoO
 
   row = @rows.push()
   @postings.add(row, record)
-  prove every other in 0..@records.size {
-    @rows.at(other) != row
-      and (old @postings).files_record(@rows.at(other), @records.value_at(other))
-  }
-
-  prove every other in 0..@records.size {
-    @postings.files_record(@rows.at(other), @records.value_at(other))
-  }
-
-  prove every other: Size { @rows.in_use.has(other) or @postings.says_nothing_of(other) }
+  proof others_stay_filed(old self, @postings, row)
   @records[id] = record
   prove every other in 0..old @records.size {
     identical(@records.value_at(other), (old @records).value_at(other))
@@ -243,33 +234,15 @@ pub fn Index.narrow(edit self, id: Str, evidence: [Condition]) fails NoSuchRecor
     fail NoOptionsLeft { id, field }
   }
 
+  row = @rows.at(position)
   edit record = @records.value_at(position)
-  @postings.narrow(@rows.at(position), record, limits)
+  @postings.narrow(row, record, limits)
   record.narrow(limits)
-  prove every field: Text {
-    @postings.files(@rows.at(position), field, record.get(field))
-  } by {
-    files_intersection(
-      @postings,
-      @rows.at(position),
-      field,
-      (old @records).value_at(position).get(field),
-      limits.get(field),
-      record.get(field),
-    )
-  }
-
+  proof narrowed_is_filed(@postings, row, (old @records).value_at(position), limits, record)
+  proof others_stay_filed(old self, @postings, row)
   prove every other in 0..@records.size {
-    other == position
-      or (@rows.at(other) != @rows.at(position)
-        and identical(@records.value_at(other), (old @records).value_at(other)))
+    other == position or identical(@records.value_at(other), (old @records).value_at(other))
   }
-
-  prove every other in 0..@records.size {
-    other == position or @postings.files_record(@rows.at(other), (old @records).value_at(other))
-  }
-
-  prove every other: Size { @rows.in_use.has(other) or @postings.says_nothing_of(other) }
 }
 
 // Removes a record, and returns whether there was one. To withdraw evidence, remove the record and
@@ -279,25 +252,11 @@ pub fn Index.remove(edit self, id: Str) -> ignorable Bool {
   claim @is_same_except(id, old self)
 
   position = @records.position(id) else return false
-  @postings.remove(@rows.at(position), @records.value_at(position))
-  prove every other in 0..@records.size {
-    other == position or @rows.at(other) != @rows.at(position)
-  }
-
-  prove every other in 0..@records.size {
-    other == position or @postings.files_record(@rows.at(other), @records.value_at(other))
-  }
-
+  row = @rows.at(position)
+  @postings.remove(row, @records.value_at(position))
+  proof others_stay_filed(old self, @postings, row)
   @rows.swap_remove(position)
-  prove every other: Size { @rows.in_use.has(other) or @postings.says_nothing_of(other) }
   @records.swap_remove(id)
-  prove every other in 0..@records.size {
-    identical(
-      @records.value_at(other),
-      (old @records).value_at(if other == position { @records.size } else { other }),
-    )
-  }
-
   true
 }
 
@@ -434,20 +393,42 @@ proof fn skipped_is_excluded(postings: Postings, row: Size, record: Description,
   }
 }
 
-proof fn files_intersection(
-  postings: Postings,
-  row: Size,
-  field: Text,
-  ours: Values,
-  theirs: Values,
-  both: Values,
-) {
-  require postings.files_both(row, field, ours, theirs)
-  require every value: Text? {
-    both.allows(value) == (ours.allows(value) and theirs.allows(value))
+// No two records share a row, so a change to one row's entries leaves all the others right.
+proof fn others_stay_filed(before: Index, postings: Postings, changed: Size) {
+  require postings.is_same_except(changed, before.postings)
+
+  claim every position in 0..before.records.size {
+    (before.rows.in_use.has(changed) and position == before.rows.position_of(changed))
+      or postings.files_record(before.rows.at(position), before.records.value_at(position))
   }
 
-  claim postings.files(row, field, both)
+  claim every row: Size {
+    row == changed or before.rows.in_use.has(row) or postings.says_nothing_of(row)
+  }
+}
 
-  prove both.allows(none) == (ours.allows(none) and theirs.allows(none))
+proof fn narrowed_is_filed(
+  postings: Postings,
+  row: Size,
+  before: Description,
+  limits: Description,
+  after: Description,
+) {
+  require every field: Text {
+    postings.files_both(row, field, before.get(field), limits.get(field))
+  }
+
+  require every field: Text {
+    every value: Text? {
+      after.get(field).allows(value)
+        == (before.get(field).allows(value) and limits.get(field).allows(value))
+    }
+  }
+
+  claim postings.files_record(row, after)
+
+  prove every field: Text {
+    after.get(field).allows(none)
+      == (before.get(field).allows(none) and limits.get(field).allows(none))
+  }
 }

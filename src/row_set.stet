@@ -57,7 +57,7 @@ pub fn RowSet.list(self) -> List<Size> {
     invariant rows.all_distinct(row => row)
 
     spec earlier = rows
-    for row in block * 64..min(block * 64 + 64, Size.largest() + 1) {
+    for row in block * 64..block * 64 + 64 {
       invariant every other: Size {
         rows.has(other) == (earlier.has(other) or (block * 64 <= other < row and @has(other)))
       }
