@@ -2,7 +2,7 @@
 
 ## Open questions
 - **What can an unknown field hold?** SPEC.md gives no list of each field's values, so it can hold any text, including one that nobody has named yet. No list of acceptable values makes it a certain match, and ruling values out never leaves it empty. A field with a fixed vocabulary should be stored as one of that whole vocabulary.
-- **Are fields declared?** No. A field that a record doesn't mention is unknown, even if no record mentions it. So a misspelled field in a query isn't refused, and shows up as an unsettled field of each match.
+- **Are fields declared?** No. A field that a record doesn't mention is unknown, even if no record mentions it. So a misspelled field in a query isn't refused, and shows up as an unsettled field of each match. Evidence about a misspelled field is accepted too, and leaves the intended field as it was.
 - **Which fields "would have to be settled"?** Every queried field that still has both an acceptable and an unacceptable option. All of them have to turn out well for the match to become certain, though one that turns out badly is enough to exclude it.
 
 ## Rules that must always hold
