@@ -1,9 +1,7 @@
 # Notes
 
 ## Open questions
-- **What can an unknown field hold?** SPEC.md gives no list of each field's values, so it can hold any text, including one that nobody has named yet. No list of acceptable values makes it a certain match, and ruling values out never leaves it empty. A field with a fixed vocabulary should be stored as one of that whole vocabulary.
-- **Are fields declared?** No. A field that a record doesn't mention is unknown, even if no record mentions it. So a misspelled field in a query isn't refused, and shows up as an unsettled field of each match. Evidence about a misspelled field is accepted too, and leaves the intended field as it was.
-- **Which fields "would have to be settled"?** Every queried field that still has both an acceptable and an unacceptable option. All of them have to turn out well for the match to become certain, though one that turns out badly is enough to exclude it.
+None.
 
 ## Rules that must always hold
 1. A match is certain exactly when every possibility satisfies my query, and possible when only some do. No match is missed or listed twice.
@@ -11,9 +9,17 @@
 3. Narrowing a record never undoes a certain match or revives an excluded one.
 4. A narrowing is refused exactly when it would leave a field with no options, and a refusal changes nothing.
 5. A narrowing drops just the options that my evidence rules out, and changing one record never changes another.
+6. A range gives the same matches, unsettled fields and refusals as listing every number in it would.
+7. A record that I read back, with or without ranges, can be added to a new index, and has the same options there.
+8. The lowest and highest numbers that I'm given are both options of the field, and no option lies beyond them.
 
 ## Other rules that a user would notice
+- An unknown field may hold any text, not only numbers, and including a value that nobody has named yet. No list or range of acceptable values makes it a certain match, and ruling values out never leaves it empty.
+- Fields and vocabularies aren't declared. A field that a record doesn't mention is unknown, even if no record mentions it. So a misspelled field in a query isn't refused, and shows up as an unsettled field of each match. Evidence about a misspelled field is accepted too, and leaves the intended field as it was.
+- A possible match lists every queried field that could still go either way. All of them have to turn out well for the match to become certain, though one that turns out badly is enough to exclude it.
 - A query with no conditions matches every record for certain. One that accepts no value for some field matches nothing, and isn't refused.
+- A range whose low end is above its high end acts as an empty list does. Among several ranges it adds nothing, and everything is outside it.
+- Once a range has touched a field, all of its numbers read back as ranges, even those that were listed, and even if only one is left.
 - Evidence may name values that the record has already lost, or never had. They stay ruled out.
 - Evidence that rules nothing out is accepted.
 - Any text can be an id, a field or a value. An empty value is a value like any other, and doesn't mean unknown.
