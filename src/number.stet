@@ -1,0 +1,39 @@
+// Says which values are numbers. Each number has just one spelling, so a range means the same as a
+// list of the numbers in it.
+
+// Returns none unless the value is written just as an Int prints, so "+7" and "007" aren't numbers.
+pub fn to_number(value: Str) -> Int? {
+  claim result == number_of(value)
+
+  proof int_reads_back(parsed_int(value) else 0, 0)
+  number = try value.to_int()
+  digits = value.bytes[if number < 0 { 1 } else { 0 }..]
+  proof one_decimal(digits)
+  if value == "0" or digits.first() is some('1'..='9') { number } else { none }
+}
+
+pub fn spell(number: Int) -> Text {
+  claim never panics
+  claim result.bytes == signed_decimal(number)
+
+  "{number}"
+}
+
+// The number that a value is, if any. A value that nobody has named isn't one.
+pub spec fn number_of(value: Str?) -> Int? {
+  opaque  // Other proofs only need the lemmas below.
+
+  text = try value
+  number = try parsed_int(text)
+  if Int.min_value() <= number <= Int.max_value() and text.bytes == signed_decimal(number) {
+    number
+  } else {
+    none
+  }
+}
+
+pub proof fn has_one_spelling(value: Text?, number: Int) {
+  claim (number_of(value) == number) == (value == spell(number))
+
+  int_reads_back(number, 0)
+}
