@@ -14,14 +14,15 @@ pub fn to_number(value: Str) -> Int? {
 
 pub fn spell(number: Int) -> Text {
   claim never panics
-  claim result.bytes == signed_decimal(number)
+  claim result.bytes == signed_decimal(number) and number_of(result) == number
 
+  proof int_reads_back(number, 0)
   "{number}"
 }
 
 // The number that a value is, if any. A value that nobody has named isn't one.
 pub spec fn number_of(value: Str?) -> Int? {
-  opaque  // Other proofs only need the lemmas below.
+  opaque  // Other proofs only need the lemma below.
 
   text = try value
   number = try parsed_int(text)
@@ -32,8 +33,6 @@ pub spec fn number_of(value: Str?) -> Int? {
   }
 }
 
-pub proof fn has_one_spelling(value: Text?, number: Int) {
-  claim (number_of(value) == number) == (value == spell(number))
-
-  int_reads_back(number, 0)
+pub proof fn has_one_spelling(number: Int) {
+  claim every value: Text? { (number_of(value) == number) == (value == spell(number)) }
 }

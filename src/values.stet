@@ -1,5 +1,7 @@
 // Sets of values, for what a field may hold and for what a query accepts.
 
+import ./listed { keep_only, rule_out }
+
 // Either the listed values, or every value but those. Intersecting two of these gives another, so
 // no evidence is ever approximated.
 pub type Values = one_of(Set<Text>) | none_of(Set<Text>)
@@ -71,31 +73,15 @@ pub fn Values.restrict(edit self, other: Values) {
   }
 
   match edit self {
-    :one_of(listed) => {
-      size_before = listed.size
-      match other {
-        :one_of(kept) => listed.retain_all(kept)
-        :none_of(ruled_out) => remove_each(edit listed, ruled_out)
-      }
-
-      // A set keeps its room until it's shrunk, and that visits every option. Shrinking only when
-      // the size drops below a power of two keeps the total work linear.
-      if listed.size.bit_width() < size_before.bit_width() { listed.shrink_to_fit() }
+    :one_of(listed) => match other {
+      :one_of(kept) => keep_only(edit listed, kept)
+      :none_of(ruled_out) => rule_out(edit listed, ruled_out)
     }
     :none_of(ruled_out) => match other {
       :one_of(listed) => self = :one_of(listed.difference(ruled_out))
       :none_of(more) => ruled_out.add_all(more)
     }
   }
-}
-
-// Set's own `remove_all` would visit every option, however few are ruled out.
-fn remove_each(edit options: Set<Text>, ruled_out: Set<Text>) {
-  claim every value: Text {
-    options.has(value) == ((old options).has(value) and not ruled_out.has(value))
-  }
-
-  for value in ruled_out { options.swap_remove(value) }
 }
 
 // Names the values that can show how two sets differ, so that the prover tries them.

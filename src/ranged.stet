@@ -1,0 +1,141 @@
+// Sets of values that a range has touched.
+
+import ./number { has_one_spelling, number_of, spell, to_number }
+import ./other_text { OtherText }
+import ./range_set { Range, RangeSet, are_tidy, is_in_any }
+
+// Keeps all of its numbers as ranges, even those that were listed. The box keeps it from making
+// fields that have no ranges any larger.
+pub type Ranged { internal readonly numbers: RangeSet, text: Box<OtherText> }
+  claim @text.value.names_no_number()
+
+// The numbers in any of these ranges, and nothing else.
+internal fn Ranged.inside(ranges: [Range]) -> Ranged {
+  claim every value: Text? { result.allows(value) == lies_in(value, ranges) }
+
+  Ranged { numbers: RangeSet.of(ranges), text: Box.of(:one_of(Set())) }
+}
+
+// Every value but the numbers in these ranges.
+internal fn Ranged.outside(ranges: [Range]) -> Ranged {
+  claim every value: Text? { result.allows(value) != lies_in(value, ranges) }
+
+  Ranged { numbers: RangeSet.outside(ranges), text: Box.of(:none_of(Set())) }
+}
+
+internal fn Ranged.one_of(listed: Set<Text>) -> Ranged {
+  claim every value: Text? {
+    result.allows(value) == (value is some(name) and listed.has(name))
+  }
+
+  (points, rest) = part_numbers(listed)
+  Ranged { numbers: RangeSet.of(points), text: Box.of(:one_of(rest)) }
+}
+
+internal fn Ranged.none_of(ruled_out: Set<Text>) -> Ranged {
+  claim every value: Text? {
+    result.allows(value) != (value is some(name) and ruled_out.has(name))
+  }
+
+  (points, rest) = part_numbers(ruled_out)
+  Ranged { numbers: RangeSet.outside(points), text: Box.of(:none_of(rest)) }
+}
+
+// Returns the set's numbers as ranges, in ascending order, joined where they overlap or touch.
+pub fn Ranged.ranges(self) -> List<Range> {
+  claim every number: Int { is_in_any(number, result) == @allows(spell(number)) }
+  claim are_tidy(result)
+
+  @numbers.list()
+}
+
+// Returns which values the set has among those that aren't numbers.
+pub fn Ranged.other_text(self) -> read OtherText {
+  claim result.names_no_number()
+  claim every value: Text? {
+    number_of(value) is not none or result.allows(value) == @allows(value)
+  }
+
+  @text.value
+}
+
+pub fn Ranged.has(self, value: Str) -> Bool {
+  claim result == @allows(value)
+
+  if to_number(value) is some(number) { @numbers.contains(number) } else { @text.value.has(value) }
+}
+
+internal fn Ranged.overlaps(self, other: Ranged) -> Bool {
+  claim result == any value: Text? { @allows(value) and other.allows(value) }
+
+  proof witnesses(self)
+  proof witnesses(other)
+  @numbers.overlaps(other.numbers) or @text.value.overlaps(other.text.value)
+}
+
+internal fn Ranged.is_within(self, other: Ranged) -> Bool {
+  claim result == every value: Text? { not @allows(value) or other.allows(value) }
+
+  proof witnesses(self)
+  proof witnesses(other)
+  @text.value.is_within(other.text.value) and @numbers.is_within(other.numbers)
+}
+
+// Keeps only the values that are also in the other set, and returns each range that came or went.
+internal fn Ranged.restrict(edit self, other: Ranged) -> ignorable List<Range> {
+  claim every value: Text? {
+    @allows(value) == ((old self).allows(value) and other.allows(value))
+  }
+
+  claim @numbers.is_same_except(result, old @numbers)
+
+  @text.value.restrict(other.text.value)
+  @numbers.remove_all(other.numbers.gaps())
+}
+
+// Returns a range for each of the values that's a number, and the values that aren't.
+fn part_numbers(values: Set<Text>) -> (List<Range>, Set<Text>) {
+  claim every value: Text {
+    lies_in(value, result.0) == (values.has(value) and number_of(value) is not none)
+  }
+
+  claim every value: Text {
+    result.1.has(value) == (values.has(value) and number_of(value) is none)
+  }
+
+  var points = List<Range>(), rest = Set<Text>()
+  for value in values {
+    invariant every done: Text {
+      lies_in(done, points)
+        == (values.has(done) and not _rest.has(done) and number_of(done) is not none)
+    }
+
+    invariant every done: Text {
+      rest.has(done) == (values.has(done) and not _rest.has(done) and number_of(done) is none)
+    }
+
+    if to_number(value) is some(number) {
+      proof has_one_spelling(number)
+      points.push(Range { low: number, high: number })
+    } else {
+      rest.add(value)
+    }
+  }
+
+  (points, rest)
+}
+
+pub spec fn Ranged.allows(self, value: Text?) -> Bool {
+  if number_of(value) is some(number) { @numbers.has(number) } else { @text.value.allows(value) }
+}
+
+// Whether the value is a number in one of the ranges.
+pub spec fn lies_in(value: Text?, ranges: [Range]) -> Bool {
+  number_of(value) is some(number) and is_in_any(number, ranges)
+}
+
+// Names the values that can show how two sets differ, so that the prover tries them.
+proof fn witnesses(ranged: Ranged) {
+  claim every number: Int { ranged.numbers.has(number) == ranged.allows(spell(number)) }
+  claim ranged.allows(none) == ranged.text.value.allows(none)
+}
