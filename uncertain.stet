@@ -9,13 +9,28 @@ must not panic
 
 import ./src/condition { accepts, are_in_order, first_mention }
 import ./src/description { Description }
+import ./src/number { number_of }
+import ./src/other_text
 import ./src/postings { Postings }
 import ./src/query as queries { Query }
+import ./src/range_set
+import ./src/ranged
 import ./src/rows { Rows }
 import ./src/values as value_sets { is_anything }
 
-// A set of values: `:one_of(set)`, or `:none_of(set)` for every value but those.
+// A set of values: `:one_of(set)`, `:none_of(set)` for every value but those, or `:ranged(ranged)`
+// once a range has touched it.
 pub type Values = value_sets.Values
+
+// A set of values whose numbers are in `ranges()`, and whose other values are in `other_text()`.
+pub type Ranged = ranged.Ranged
+
+// The values that a Ranged has besides numbers: `:one_of(set)`, or `:none_of(set)` for all but
+// those.
+pub type OtherText = other_text.OtherText
+
+// The numbers from `low` to `high`, both included. If `low` is above `high`, there are none.
+pub type Range = range_set.Range
 
 // Says that the value of `field` is in `values`.
 pub type Condition = condition.Condition
@@ -54,6 +69,59 @@ pub fn unknown(field: Str) -> Condition {
   claim every value: Text? { result.values.allows(value) }
 
   none_of(field, [])
+}
+
+// The field holds a number from `low` to `high`, both included. A value is a number if it's written
+// just as an Int prints, so "-7" is one, and "+7" and "007" aren't.
+pub fn between(field: Str, low: Int, high: Int) -> Condition {
+  claim result.field == field
+  claim every value: Text? {
+    result.values.allows(value) == (number_of(value) is some(number) and low <= number <= high)
+  }
+
+  in_ranges(field, [Range { low, high }])
+}
+
+// The field holds this number or a higher one.
+pub fn at_least(field: Str, low: Int) -> Condition {
+  claim result.field == field
+  claim every value: Text? {
+    result.values.allows(value) == (number_of(value) is some(number) and number >= low)
+  }
+
+  between(field, low, Int.max_value())
+}
+
+// The field holds this number or a lower one.
+pub fn at_most(field: Str, high: Int) -> Condition {
+  claim result.field == field
+  claim every value: Text? {
+    result.values.allows(value) == (number_of(value) is some(number) and number <= high)
+  }
+
+  between(field, Int.min_value(), high)
+}
+
+// The field holds a number in one of these ranges, which may overlap and come in any order.
+pub fn in_ranges(field: Str, ranges: [Range]) -> Condition {
+  claim result.field == field
+  claim every value: Text? {
+    result.values.allows(value)
+      == (number_of(value) is some(number)
+        and any range in ranges { range.low <= number <= range.high })
+  }
+
+  Condition { field, values: value_sets.inside(ranges) }
+}
+
+// The field holds anything but a number from `low` to `high`, so it may hold other text.
+pub fn outside(field: Str, low: Int, high: Int) -> Condition {
+  claim result.field == field
+  claim every value: Text? {
+    result.values.allows(value) != (number_of(value) is some(number) and low <= number <= high)
+  }
+
+  Condition { field, values: value_sets.outside(Range { low, high }) }
 }
 
 // What a search found. Both lists are in ascending order of id.

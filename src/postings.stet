@@ -91,11 +91,16 @@ fn Postings.restrict(edit self, row: Size, field: Text, options: Values, limit: 
       match limit {
         :one_of(kept) => column.remove_options(row, listed.difference(kept))
         :none_of(ruled_out) => column.remove_options(row, ruled_out)
+        :ranged(_) => {
+          column.remove(row, options)
+          if column.listed.is_empty() { @columns.swap_remove(field) }
+        }
       }
     }
     :none_of(ruled_out) => if limit is :one_of(listed) {
       @columns.get_or_insert(field, Column {}).add(row, listed.difference(ruled_out))
     }
+    :ranged(_) => {}
   }
 }
 

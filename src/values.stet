@@ -1,13 +1,30 @@
 // Sets of values, for what a field may hold and for what a query accepts.
 
 import ./listed { keep_only, rule_out }
+import ./range_set { Range }
+import ./ranged { Ranged, lies_in }
 
-// Either the listed values, or every value but those. Intersecting two of these gives another, so
-// no evidence is ever approximated.
-pub type Values = one_of(Set<Text>) | none_of(Set<Text>)
+// The listed values, every value but those, or a set that a range has touched. Intersecting two of
+// these gives another, so no evidence is ever approximated.
+pub type Values = one_of(Set<Text>) | none_of(Set<Text>) | ranged(Ranged)
 
 // What an unknown field may hold.
 pub const anything: Values = :none_of(Set())
+
+// The numbers in any of these ranges, and nothing else.
+pub fn inside(ranges: [Range]) -> Values {
+  claim every value: Text? { result.allows(value) == lies_in(value, ranges) }
+
+  :ranged(Ranged.inside(ranges))
+}
+
+// Every value but the numbers in this range.
+pub fn outside(range: Range) -> Values {
+  claim every value: Text? { result.allows(value) != lies_in(value, [range]) }
+
+  // An empty range acts as an empty list does, and so doesn't change how a field reads back.
+  if range.low > range.high { anything } else { :ranged(Ranged.outside([range])) }
+}
 
 // The meaning of a set, which all the claims build on. There are always more values than the ones
 // that have been named, and `none` stands for one of those others.
@@ -15,6 +32,7 @@ pub spec fn Values.allows(self, value: Text?) -> Bool {
   match self {
     :one_of(listed) => value is some(name) and listed.has(name)
     :none_of(ruled_out) => not (value is some(name) and ruled_out.has(name))
+    :ranged(ranged) => ranged.allows(value)
   }
 }
 
@@ -29,6 +47,7 @@ pub fn Values.has(self, value: Str) -> Bool {
   match self {
     :one_of(listed) => listed.has(value)
     :none_of(ruled_out) => not ruled_out.has(value)
+    :ranged(ranged) => ranged.has(value)
   }
 }
 
@@ -49,6 +68,10 @@ pub fn Values.overlaps(self, other: Values) -> Bool {
     (:one_of(listed), :none_of(ruled_out)) => not ruled_out.has_all(listed)
     (:none_of(ruled_out), :one_of(listed)) => not ruled_out.has_all(listed)
     (:none_of(_), :none_of(_)) => true
+    (:one_of(listed), :ranged(theirs)) => listed.any(value => theirs.has(value))
+    (:none_of(_), :ranged(theirs)) => @to_ranged().overlaps(theirs)
+    (:ranged(ours), :ranged(theirs)) => ours.overlaps(theirs)
+    (:ranged(ours), _) => ours.overlaps(other.to_ranged())
   }
 }
 
@@ -63,6 +86,10 @@ pub fn Values.is_within(self, other: Values) -> Bool {
     (:one_of(listed), :none_of(ruled_out)) => not ruled_out.has_any(listed)
     (:none_of(_), :one_of(_)) => false
     (:none_of(ours), :none_of(theirs)) => ours.has_all(theirs)
+    (:one_of(listed), :ranged(theirs)) => listed.all(value => theirs.has(value))
+    (:none_of(_), :ranged(theirs)) => @to_ranged().is_within(theirs)
+    (:ranged(ours), :ranged(theirs)) => ours.is_within(theirs)
+    (:ranged(ours), _) => ours.is_within(other.to_ranged())
   }
 }
 
@@ -76,17 +103,36 @@ pub fn Values.restrict(edit self, other: Values) {
     :one_of(listed) => match other {
       :one_of(kept) => keep_only(edit listed, kept)
       :none_of(ruled_out) => rule_out(edit listed, ruled_out)
+      :ranged(theirs) => self = :ranged(common_part(Ranged.one_of(listed), theirs))
     }
     :none_of(ruled_out) => match other {
       :one_of(listed) => self = :one_of(listed.difference(ruled_out))
       :none_of(more) => ruled_out.add_all(more)
+      :ranged(theirs) => self = :ranged(common_part(Ranged.none_of(ruled_out), theirs))
     }
+    :ranged(ours) => ours.restrict(other.to_ranged())
   }
+}
+
+// Returns the same values, with the numbers among them kept as ranges.
+internal fn Values.to_ranged(self) -> Ranged {
+  claim every value: Text? { result.allows(value) == @allows(value) }
+
+  match self {
+    :one_of(listed) => Ranged.one_of(listed)
+    :none_of(ruled_out) => Ranged.none_of(ruled_out)
+    :ranged(ranged) => ranged
+  }
+}
+
+fn common_part(take ours: Ranged, theirs: Ranged) -> Ranged {
+  ours.restrict(theirs)
+  ours
 }
 
 // Names the values that can show how two sets differ, so that the prover tries them.
 proof fn witnesses(values: Values) {
-  claim values.allows(none) == (values is :none_of(_))
+  claim values is :ranged(_) or values.allows(none) == (values is :none_of(_))
   claim if values is :one_of(listed) {
     every name in listed { values.allows(name) }
   }

@@ -1,0 +1,146 @@
+// Examples of ranges, as a user of the package sees them.
+
+import uncertain {
+  Condition, Index, NoOptionsLeft, Range, Ranged, at_least, at_most, between, exactly, in_ranges,
+  none_of, one_of, outside, unknown,
+}
+
+const lowest = Int.min_value()
+const highest = Int.max_value()
+
+fn range(low: Int, high: Int) -> Range { Range { low, high } }
+
+// Lists the certain matches, and then each possible one with its unsettled fields in brackets.
+fn found(index: Index, query: [Condition]) -> Text {
+  matches = index.search(query)
+  possible = matches.possible.map(one => "{one.id} ({one.unsettled.join(", ")})")
+  (matches.certain + possible).join(", ")
+}
+
+fn ranged_options(index: Index, id: Str, field: Str) -> Ranged {
+  some(:ranged(options)) = index.options(id, field) else panic("a range has touched the field")
+  options
+}
+
+test "ranges and listed years find each other" {
+  var index = Index.new()
+  index.add("cup", [between("date", -550, -520)])
+  index.add("pot", [between("date", -600, -450)])
+  index.add("urn", [at_most("date", -700)])
+  index.add("coin", [exactly("date", "-500")])
+  index.add("lamp", [unknown("date")])
+
+  expect found(index, [between("date", -560, -500)]) == "coin, cup, lamp (date), pot (date)"
+  expect found(index, [exactly("date", "-520")]) == "cup (date), lamp (date), pot (date)"
+  expect found(index, [at_most("date", -601)]) == "urn, lamp (date)"
+}
+
+test "evidence narrows a range, and a refusal changes nothing" {
+  var index = Index.new()
+  index.add("pot", [between("date", -600, -450), one_of("region", ["Attica", "Corinth"])])
+  query = [at_most("date", -500), exactly("region", "Attica")]
+  expect found(index, query) == "pot (date, region)"
+
+  index.narrow("pot", [at_least("date", -530)])
+  index.narrow("pot", [at_most("date", -500)])
+  expect found(index, query) == "pot (region)"
+
+  evidence = [exactly("region", "Attica"), at_least("date", -499)]
+  expect index.narrow("pot", evidence) fails NoOptionsLeft { id: "pot", field: "date" }
+  expect index.options("pot", "region") == :one_of(Set.of(["Attica", "Corinth"]))
+}
+
+test "a list can cover a range, or use it up" {
+  var index = Index.new()
+  index.add("jug", [between("handles", 1, 3)])
+  expect found(index, [one_of("handles", ["1", "2", "3"])]) == "jug"
+  expect found(index, [one_of("handles", ["1", "3"])]) == "jug (handles)"
+
+  index.narrow("jug", [none_of("handles", ["1", "3"])])
+  expect found(index, [exactly("handles", "2")]) == "jug"
+  expect index.narrow("jug", [none_of("handles", ["2"])]) fails NoOptionsLeft {
+    id: "jug",
+    field: "handles",
+  }
+}
+
+test "text that only looks like a number lies in no range" {
+  var index = Index.new()
+  index.add("tag", [one_of("mark", ["7", "007", "unclear"])])
+  expect found(index, [between("mark", 0, 10)]) == "tag (mark)"
+
+  index.narrow("tag", [between("mark", 0, 10)])
+  marks = ranged_options(index, "tag", "mark")
+  expect marks.ranges() == [range(7, 7)] and marks.other_text() == :one_of(Set())
+
+  for mark in ["-0", "+7", "7.0", "9223372036854775808"] {
+    index.add(mark, [exactly("mark", mark)])
+  }
+
+  expect found(index, [at_least("mark", -5)]) == "tag"
+  expect found(index, [outside("mark", 0, 10)]) == "+7, -0, 7.0, 9223372036854775808"
+}
+
+test "several ranges read back joined and in order, and can be added to a new index" {
+  var index = Index.new(), rebuilt = Index.new()
+  dates = [range(151, 200), range(-450, -400), range(120, 130), range(100, 150)]
+  index.add("statue", [in_ranges("date", dates)])
+  rebuilt.add("statue", index.get("statue") else panic("it was added"))
+
+  for catalog in [index, rebuilt] {
+    expect ranged_options(catalog, "statue", "date").ranges()
+      == [range(-450, -400), range(100, 200)]
+    expect found(catalog, [between("date", -399, 99)]) == ""
+    expect found(catalog, [outside("date", -399, 99)]) == "statue"
+    expect found(catalog, [at_most("date", 0)]) == "statue (date)"
+  }
+}
+
+test "an unknown field may still hold other text once a range is ruled out" {
+  var index = Index.new()
+  index.add("lamp", [])
+  expect found(index, [between("date", lowest, highest)]) == "lamp (date)"
+
+  index.narrow("lamp", [outside("date", 1, 10), none_of("date", ["modern"])])
+  expect found(index, [outside("date", 2, 9)]) == "lamp"
+  expect found(index, [at_least("date", 11)]) == "lamp (date)"
+  expect found(index, [between("date", 1, 10)]) == ""
+  expect found(index, [exactly("date", "modern")]) == ""
+
+  dates = index.options("lamp", "date") else panic("it was added")
+  expect dates.has("0") and dates.has("11") and dates.has("05") and not dates.has("5")
+}
+
+test "a backward range acts as an empty list" {
+  var index = Index.new()
+  expect index.add("bowl", [between("date", 10, 5)]) fails NoOptionsLeft {
+    id: "bowl",
+    field: "date",
+  }
+
+  expect index.size() == 0
+
+  index.add("cup", [between("date", 1, 20), exactly("handles", "2")])
+  expect found(index, [between("date", 10, 5)]) == ""
+  expect found(index, [outside("date", 10, 5)]) == "cup"
+
+  index.narrow("cup", [outside("handles", 10, 5)])
+  expect index.options("cup", "handles") == :one_of(Set.of(["2"]))
+}
+
+test "a range reaches as far as the highest number" {
+  var index = Index.new()
+  index.add("hoard", [at_least("count", 0)])
+  index.narrow("hoard", [outside("count", 1, 9223372036854775806)])
+  expect found(index, [one_of("count", ["0", "9223372036854775807"])]) == "hoard"
+  expect index.narrow("hoard", [outside("count", 0, 9223372036854775807)]) fails NoOptionsLeft {
+    id: "hoard",
+    field: "count",
+  }
+}
+
+test "ruling out a year in the middle of a range drops just that year" {
+  var index = Index.new()
+  index.add("pot", [between("date", -600, -450), none_of("date", ["-500"])])
+  expect ranged_options(index, "pot", "date").ranges() == [range(-600, -501), range(-499, -450)]
+}
