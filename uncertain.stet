@@ -9,7 +9,7 @@ must not panic
 
 import ./src/condition { accepts, are_in_order, first_mention }
 import ./src/description { Description }
-import ./src/number { number_of }
+import ./src/number { number_of, spell }
 import ./src/other_text
 import ./src/postings { Postings }
 import ./src/query as queries { Query }
@@ -187,6 +187,29 @@ pub fn Index.options(self, id: Str, field: Str) -> read Values? {
   }
 
   (try @records.get(id)).get(field)
+}
+
+// Returns the lowest and the highest number that a record's field may still hold. It's none if
+// there's no such record, or if the field may hold something that isn't a number.
+pub fn Index.bounds(self, id: Str, field: Str) -> Range? {
+  claim (result is not none)
+    == (@has(id) and every value: Text? {
+      not @allows(id, field, value) or number_of(value) is not none
+    })
+
+  // Both are options, and no option lies beyond them.
+  claim if result is some(bounds) {
+    @allows(id, field, spell(bounds.low)) and @allows(id, field, spell(bounds.high))
+  }
+
+  claim if result is some(bounds) {
+    every value: Text? {
+      not @allows(id, field, value)
+        or (number_of(value) is some(number) and bounds.low <= number <= bounds.high)
+    }
+  }
+
+  value_sets.bounds(try @options(id, field))
 }
 
 // Returns all that's known of a record, in a form that `add` takes back. Unknown fields are left

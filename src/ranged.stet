@@ -65,6 +65,23 @@ pub fn Ranged.has(self, value: Str) -> Bool {
   if to_number(value) is some(number) { @numbers.contains(number) } else { @text.value.has(value) }
 }
 
+// Returns the lowest and the highest value, if there are some and all are numbers.
+internal fn Ranged.bounds(self) -> Range? {
+  claim if result is some(bounds) {
+    @allows(spell(bounds.low))
+      and @allows(spell(bounds.high))
+      and every value: Text? { not @allows(value) or lies_in(value, [bounds]) }
+  }
+
+  claim if result is none {
+    (every value: Text? { not @allows(value) })
+      or any value: Text? { @allows(value) and number_of(value) is none }
+  }
+
+  proof witnesses(self)
+  if @text.value is :one_of(listed) and listed.is_empty() { @numbers.bounds() } else { none }
+}
+
 internal fn Ranged.overlaps(self, other: Ranged) -> Bool {
   claim result == any value: Text? { @allows(value) and other.allows(value) }
 

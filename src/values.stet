@@ -57,6 +57,15 @@ pub fn is_anything(values: Values) -> Bool {
   anything.is_within(values)
 }
 
+// Returns the lowest and the highest value, if there are some and all are numbers.
+pub fn bounds(values: Values) -> Range? {
+  match values {
+    :one_of(listed) => Ranged.one_of(listed).bounds()
+    :none_of(_) => none
+    :ranged(ranged) => ranged.bounds()
+  }
+}
+
 // Whether some value is in both sets.
 pub fn Values.overlaps(self, other: Values) -> Bool {
   claim result == any value: Text? { @allows(value) and other.allows(value) }

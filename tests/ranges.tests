@@ -44,6 +44,7 @@ test "evidence narrows a range, and a refusal changes nothing" {
   index.narrow("pot", [at_least("date", -530)])
   index.narrow("pot", [at_most("date", -500)])
   expect found(index, query) == "pot (region)"
+  expect index.bounds("pot", "date") == range(-530, -500)
 
   evidence = [exactly("region", "Attica"), at_least("date", -499)]
   expect index.narrow("pot", evidence) fails NoOptionsLeft { id: "pot", field: "date" }
@@ -58,6 +59,7 @@ test "a list can cover a range, or use it up" {
 
   index.narrow("jug", [none_of("handles", ["1", "3"])])
   expect found(index, [exactly("handles", "2")]) == "jug"
+  expect index.bounds("jug", "handles") == range(2, 2)
   expect index.narrow("jug", [none_of("handles", ["2"])]) fails NoOptionsLeft {
     id: "jug",
     field: "handles",
@@ -68,10 +70,12 @@ test "text that only looks like a number lies in no range" {
   var index = Index.new()
   index.add("tag", [one_of("mark", ["7", "007", "unclear"])])
   expect found(index, [between("mark", 0, 10)]) == "tag (mark)"
+  expect index.bounds("tag", "mark") is none
 
   index.narrow("tag", [between("mark", 0, 10)])
   marks = ranged_options(index, "tag", "mark")
   expect marks.ranges() == [range(7, 7)] and marks.other_text() == :one_of(Set())
+  expect index.bounds("tag", "mark") == range(7, 7)
 
   for mark in ["-0", "+7", "7.0", "9223372036854775808"] {
     index.add(mark, [exactly("mark", mark)])
@@ -90,6 +94,7 @@ test "several ranges read back joined and in order, and can be added to a new in
   for catalog in [index, rebuilt] {
     expect ranged_options(catalog, "statue", "date").ranges()
       == [range(-450, -400), range(100, 200)]
+    expect catalog.bounds("statue", "date") == range(-450, 200)
     expect found(catalog, [between("date", -399, 99)]) == ""
     expect found(catalog, [outside("date", -399, 99)]) == "statue"
     expect found(catalog, [at_most("date", 0)]) == "statue (date)"
@@ -109,6 +114,7 @@ test "an unknown field may still hold other text once a range is ruled out" {
 
   dates = index.options("lamp", "date") else panic("it was added")
   expect dates.has("0") and dates.has("11") and dates.has("05") and not dates.has("5")
+  expect index.bounds("lamp", "date") is none
 }
 
 test "a backward range acts as an empty list" {
@@ -133,6 +139,7 @@ test "a range reaches as far as the highest number" {
   index.add("hoard", [at_least("count", 0)])
   index.narrow("hoard", [outside("count", 1, 9223372036854775806)])
   expect found(index, [one_of("count", ["0", "9223372036854775807"])]) == "hoard"
+  expect index.bounds("hoard", "count") == range(0, highest)
   expect index.narrow("hoard", [outside("count", 0, 9223372036854775807)]) fails NoOptionsLeft {
     id: "hoard",
     field: "count",
@@ -143,4 +150,11 @@ test "ruling out a year in the middle of a range drops just that year" {
   var index = Index.new()
   index.add("pot", [between("date", -600, -450), none_of("date", ["-500"])])
   expect ranged_options(index, "pot", "date").ranges() == [range(-600, -501), range(-499, -450)]
+}
+
+test "listed numbers have bounds too, but a missing record or an unknown field has none" {
+  var index = Index.new()
+  index.add("coin", [one_of("date", ["9", "-20", "100", "-3"])])
+  expect index.bounds("coin", "date") == range(-20, 100)
+  expect index.bounds("coin", "weight") is none and index.bounds("urn", "date") is none
 }
