@@ -1,7 +1,7 @@
 // Laws about several calls. This file is only here for its proofs, and users can't import it.
 
 import ./src/condition { accepts }
-import ./uncertain { Condition, Index, Matches, exactly }
+import ./uncertain { Condition, Index, Matches, Ranged, exactly }
 
 pub data Evidence { id: Text, conditions: List<Condition> }
 
@@ -131,6 +131,22 @@ pub fn save_and_load(index: Index) -> Index {
   }
 
   loaded
+}
+
+// Takes a ranged set apart, as a caller does to write it out, and rebuilds it.
+pub fn take_apart_and_rebuild(values: Ranged) -> Ranged? {
+  claim result is some(rebuilt)
+    and every value: Text? { rebuilt.allows(value) == values.allows(value) }
+
+  Ranged.of(values.ranges(), values.other_text())
+}
+
+// The same, by the conversions that JSON and the other formats use.
+pub fn convert_and_back(values: Ranged) -> Ranged? {
+  claim result is some(rebuilt)
+    and every value: Text? { rebuilt.allows(value) == values.allows(value) }
+
+  Ranged.from_stand_in(values.stand_in())
 }
 
 pub spec fn is_same_record(id: Text, ours: Index, theirs: Index) -> Bool {

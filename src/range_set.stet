@@ -22,6 +22,8 @@ pub type RangeSet { ends: OrderedSet<(Int, Int)> }
     }
   }
 
+RangeSet is Equal
+
 // The ranges may overlap, be empty and come in any order.
 pub fn RangeSet.of(ranges: [Range]) -> RangeSet {
   claim every number: Int { result.has(number) == is_in_any(number, ranges) }

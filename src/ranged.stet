@@ -9,6 +9,37 @@ import ./range_set { Range, RangeSet, are_tidy, is_in_any }
 pub type Ranged { internal readonly numbers: RangeSet, text: Box<OtherText> }
   claim @text.value.names_no_number()
 
+// How a Ranged is saved in JSON or any other format.
+pub data Parts { ranges: List<Range>, other_text: OtherText }
+
+Ranged is Equal
+
+pub Ranged is Shown {
+  fn text(self) -> Text { "ranges {@ranges()} and other text {@other_text()}" }
+}
+
+pub Ranged is StandIn {
+  rejection = "must have no number among its other text"
+
+  fn stand_in(self) -> Parts { Parts { ranges: @ranges(), other_text: @other_text() } }
+  fn from_stand_in(take parts: Parts) -> Ranged? { Ranged.of(parts.ranges, parts.other_text) }
+}
+
+// Rebuilds a set from its `ranges()` and `other_text()`. It's none if the text names a number,
+// since the ranges might say otherwise of it.
+pub fn Ranged.of(ranges: [Range], take other_text: OtherText) -> Ranged? {
+  claim (result is not none) == other_text.names_no_number()
+  claim if result is some(built) {
+    every value: Text? {
+      built.allows(value)
+        == if number_of(value) is none { other_text.allows(value) } else { lies_in(value, ranges) }
+    }
+  }
+
+  if other_text.named().any(value => to_number(value) is not none) { return none }
+  Ranged { numbers: RangeSet.of(ranges), text: Box.of(other_text) }
+}
+
 // The numbers in any of these ranges, and nothing else.
 internal fn Ranged.inside(ranges: [Range]) -> Ranged {
   claim every value: Text? { result.allows(value) == lies_in(value, ranges) }

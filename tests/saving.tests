@@ -1,0 +1,53 @@
+// Checks that a record can be written out as text, and rebuilt from that.
+
+import json { Json }
+import uncertain {
+  Condition, Index, Range, Ranged, at_most, between, exactly, none_of, one_of, outside,
+}
+
+data Saved is Json { facts: List<Condition> }
+
+fn pot_with(facts: [Condition]) -> List<Condition> {
+  var index = Index.new()
+  index.add("pot", facts)
+  index.get("pot") else panic("it was added")
+}
+
+fn samples() -> List<List<Condition>> {
+  [
+    pot_with([exactly("region", "Attica"), none_of("date", ["-500"])]),
+    pot_with([at_most("date", -450), none_of("date", ["-500"])]),
+    pot_with([outside("date", 1, 10), none_of("date", ["modern", "11"])]),
+    pot_with([one_of("mark", ["7", "007", "8", "3"]), outside("mark", 3, 3)]),
+  ]
+}
+
+test "a record comes back the same through JSON" {
+  for facts in samples() {
+    expect pot_with(json.decode<Saved>(json.encode(Saved { facts })).facts) == facts
+  }
+}
+
+test "a record comes back the same from its ranges and other text" {
+  for facts in samples()[1..] {
+    [Condition { field, values: :ranged(values) }] = facts else panic("it has one ranged field")
+    rebuilt = Ranged.of(values.ranges(), values.other_text()) else panic("its parts fit")
+    expect pot_with([Condition { field, values: :ranged(rebuilt) }]) == facts
+  }
+}
+
+const saved_list = `{"facts":[{"field":"date","values":{"one_of":["-500"]}}]}`
+const saved_range = `{"facts":[{"field":"date","values":{"ranged":{"ranges":[{"low":1,"high":9}],"other_text":{"one_of":[]}}}}]}`
+
+expect json.encode(Saved { facts: pot_with([exactly("date", "-500")]) }) == saved_list
+expect json.encode(Saved { facts: pot_with([between("date", 1, 9)]) }) == saved_range
+
+test "saved ranges may be untidy, but a number among the other text is refused" {
+  untidy = saved_range.replace(`{"low":1,`, `{"low":5,"high":4},{"low":3,"high":4},{"low":1,`)
+  expect json.decode<Saved>(untidy).facts == [between("date", 1, 9)]
+  expect json.try_decode<Saved>(saved_range.replace("[]", `["5"]`)) is none
+  expect Ranged.of([Range { low: 1, high: 9 }], :none_of(Set.of(["5"]))) is none
+}
+
+expect "{between("date", 1, 9).values}"
+  == `ranged(ranges [Range { low: 1, high: 9 }] and other text one_of(Set {}))`
