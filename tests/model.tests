@@ -2,27 +2,53 @@
 // ways that it could turn out, and a query is tried on each of them.
 
 import uncertain {
-  Condition, DuplicateId, Index, Matches, NoOptionsLeft, NoSuchRecord, PossibleMatch,
+  Condition, DuplicateId, Index, Matches, NoOptionsLeft, NoSuchRecord, PossibleMatch, Range,
 }
 
 type Id = cup | pot | urn
 type Field = age | material | region
 type Value = a | b | c
-type Clause = one_of(Field, List<Value>) | none_of(Field, List<Value>)
+type Clause = one_of(Field, List<Value>) | none_of(Field, List<Value>) | aged(Ages)
+
+// Only the age is given numbers, which keeps the outcomes few.
+type Ages =
+  | listed(List<Number>, List<Value>)
+  | unlisted(List<Number>, List<Value>)
+  | between(Number, Number)
+  | at_least(Number)
+  | at_most(Number)
+  | in_ranges(List<(Number, Number)>)
+  | outside(Number, Number)
+
+table Number | value: Int {
+  lowest     | Int.min_value()
+  minus_one  | -1
+  zero       | 0
+  one        | 1
+  highest    | Int.max_value()
+}
 
 // Longer lists nearly always contradict themselves.
 type Clauses = List<Clause> where it.size <= 3
 type Step = add(Id, Clauses) | narrow(Id, Clauses) | remove(Id)
 
-// A value for each Field. `none` is a value that no clause names.
-type Outcome = [Value?; 3]
+// `unnamed` is text that no clause names.
+type Held = named(Value) | unnamed | number(Int)
+
+// A value for each Field.
+type Outcome = [Held; 3]
+
+const texts: List<Held> = [:named(:a), :named(:b), :named(:c), :unnamed]
+
+// -50 and 50 stand for the numbers that lie between the ones that clauses name.
+const ages: List<Held> =
+  texts + Number.all.map(n => Held.number(n.value)) + [:number(-50), :number(50)]
 
 fn all_outcomes() -> List<Outcome> {
-  values: List<Value?> = [:a, :b, :c, none]
   var outcomes = List<Outcome>()
-  for age in values {
-    for material in values {
-      for region in values { outcomes.push([age, material, region]) }
+  for age in ages {
+    for material in texts {
+      for region in texts { outcomes.push([age, material, region]) }
     }
   }
 
@@ -31,16 +57,35 @@ fn all_outcomes() -> List<Outcome> {
 
 fn satisfies(outcome: Outcome, clauses: [Clause]) -> Bool {
   clauses.all(clause => match clause {
-    :one_of(field, values) => values.any(value => outcome[Int(field)] == value)
-    :none_of(field, values) => values.all(value => outcome[Int(field)] != value)
+    :one_of(field, values) => values.any(value => outcome[Int(field)] == :named(value))
+    :none_of(field, values) => values.all(value => outcome[Int(field)] != :named(value))
+    :aged(wanted) => is_among(outcome[Int(Field.age)], wanted)
   })
+}
+
+fn is_among(age: Held, wanted: Ages) -> Bool {
+  match wanted {
+    :listed(numbers, values) =>
+      numbers.any(n => age == :number(n.value)) or values.any(value => age == :named(value))
+    :unlisted(numbers, values) => not is_among(age, :listed(numbers, values))
+    :between(low, high) => age is :number(n) and low.value <= n <= high.value
+    :at_least(low) => age is :number(n) and n >= low.value
+    :at_most(high) => age is :number(n) and n <= high.value
+    :in_ranges(ranges) => ranges.any(((low, high)) => is_among(age, :between(low, high)))
+    :outside(low, high) => not is_among(age, :between(low, high))
+  }
+}
+
+fn options_of(field: Field, outcomes: [Outcome]) -> Set<Held> {
+  Set.of(outcomes.map(outcome => outcome[Int(field)]))
 }
 
 // Whether changing this field alone can turn a match into a miss.
 fn matters(field: Field, outcomes: [Outcome], query: [Clause]) -> Bool {
-  outcomes.filter(outcome => satisfies(outcome, query)).any(hit => outcomes.any(other => {
+  options = options_of(field, outcomes)
+  outcomes.filter(outcome => satisfies(outcome, query)).any(hit => options.any(other => {
     var changed = hit
-    changed[Int(field)] = other[Int(field)]
+    changed[Int(field)] = other
     not satisfies(changed, query)
   }))
 }
@@ -48,6 +93,7 @@ fn matters(field: Field, outcomes: [Outcome], query: [Clause]) -> Bool {
 fn field_of(clause: Clause) -> Field {
   match clause {
     :one_of(field, _) | :none_of(field, _) => field
+    :aged(_) => :age
   }
 }
 
@@ -81,7 +127,50 @@ fn conditions(clauses: [Clause]) -> List<Condition> {
   clauses.map(clause => match clause {
     :one_of(field, values) => uncertain.one_of(field.name, values.map(value => "{value.name}"))
     :none_of(field, values) => uncertain.none_of(field.name, values.map(value => "{value.name}"))
+    :aged(wanted) => age_condition(wanted)
   })
+}
+
+fn age_condition(wanted: Ages) -> Condition {
+  match wanted {
+    :listed(numbers, values) => uncertain.one_of("age", spellings(numbers, values))
+    :unlisted(numbers, values) => uncertain.none_of("age", spellings(numbers, values))
+    :between(low, high) => uncertain.between("age", low.value, high.value)
+    :at_least(low) => uncertain.at_least("age", low.value)
+    :at_most(high) => uncertain.at_most("age", high.value)
+    :in_ranges(ranges) => uncertain.in_ranges("age", ranges.map(((low, high)) => Range {
+      low: low.value,
+      high: high.value,
+    }))
+    :outside(low, high) => uncertain.outside("age", low.value, high.value)
+  }
+}
+
+fn spellings(numbers: [Number], values: [Value]) -> List<Text> {
+  numbers.map(n => "{n.value}") + values.map(value => "{value.name}")
+}
+
+fn expect_ages(index: Index, id: Id, outcomes: [Outcome]) {
+  left = options_of(:age, outcomes)
+  options = index.options(id.name, "age") else panic("the model has this record")
+  for age in ages {
+    expect left.has(age) == match age {
+      :named(value) => options.has(value.name)
+      :unnamed => options.has("01")
+      :number(n) => options.has("{n}")
+    }
+  }
+
+  numbers = left.filter_map(age => if age is :number(n) { n } else { none })
+  bounds = index.bounds(id.name, "age")
+  expect (bounds is not none) == (numbers.size == left.size)
+  if bounds is some(Range { low, high }) {
+    expect stand_in_for(low) == numbers.min() and stand_in_for(high) == numbers.max()
+  }
+}
+
+fn stand_in_for(number: Int) -> Int {
+  if Number.all.any(n => n.value == number) { number } else { 50 * number.sign() }
 }
 
 fn take_step(edit index: Index, edit model: Map<Id, List<Outcome>>, step: Step) {
@@ -123,6 +212,7 @@ test "searches agree with trying every outcome" (steps: List<Step>, queries: [Cl
   for step in steps {
     take_step(edit index, edit model, step)
     expect index.size() == model.size
+    for id, outcomes in model { expect_ages(index, id, outcomes) }
     for query in queries {
       expect index.search(conditions(query)) == model_search(model, query)
     }
