@@ -54,8 +54,7 @@ pub fn RangeSet.list(self) -> List<Range> {
 
 // Returns the ranges of the numbers that aren't in the set.
 pub fn RangeSet.gaps(self) -> List<Range> {
-  claim every number: Int { is_in_any(number, result) != @has(number) }
-  claim are_tidy(result)
+  claim are_gaps(result, self)
 
   RangeSet.outside(@list()).list()
 }
@@ -242,6 +241,14 @@ pub spec fn RangeSet.is_same_except(self, changed: [Range], before: RangeSet) ->
 
 pub spec fn is_in_any(number: Int, ranges: [Range]) -> Bool {
   any range in ranges { range.low <= number <= range.high }
+}
+
+// Whether the gaps hold just the numbers that the set doesn't, and each is as wide as it can be.
+pub spec fn are_gaps(gaps: [Range], numbers: RangeSet) -> Bool {
+  (every number: Int { is_in_any(number, gaps) != numbers.has(number) }) and every gap in gaps {
+    (gap.low == Int.min_value() or numbers.has(gap.low - 1))
+      and (gap.high == Int.max_value() or numbers.has(gap.high + 1))
+  }
 }
 
 // Whether the ranges are in ascending order, and none is empty, or overlaps or touches another.
