@@ -326,10 +326,7 @@ pub fn Index.narrow(edit self, id: Str, evidence: [Condition]) fails NoSuchRecor
   }
 
   row = @rows.at(position)
-  edit record = @records.value_at(position)
-  @postings.narrow(row, record, limits)
-  record.narrow(limits)
-  proof narrowed_is_filed(@postings, row, (old @records).value_at(position), limits, record)
+  @postings.narrow(row, edit @records.value_at(position), limits)
   proof others_stay_filed(old self, @postings, row)
   prove every other in 0..@records.size {
     other == position or identical(@records.value_at(other), (old @records).value_at(other))
@@ -456,8 +453,8 @@ spec fn Index.is_among(self, id: Text, rows: [Size]) -> Bool {
   @records.position(id) is some(position) and rows.has(@rows.at(position))
 }
 
-// The postings have an entry for each listed option of each record, and no others. So they never
-// hide a match.
+// The postings have an entry for each listed option and each range of each record, and no
+// others. So they never hide a match.
 spec fn are_exact(postings: Postings, records: Map<Text, Description>, rows: Rows) -> Bool {
   opaque  // Most proofs about an Index don't need this, and it slows them down.
 
@@ -495,31 +492,5 @@ proof fn others_stay_filed(before: Index, postings: Postings, changed: Size) {
 
   claim every row: Size {
     row == changed or before.rows.in_use.has(row) or postings.says_nothing_of(row)
-  }
-}
-
-proof fn narrowed_is_filed(
-  postings: Postings,
-  row: Size,
-  before: Description,
-  limits: Description,
-  after: Description,
-) {
-  require every field: Text {
-    postings.files_both(row, field, before.get(field), limits.get(field))
-  }
-
-  require every field: Text {
-    every value: Text? {
-      after.get(field).allows(value)
-        == (before.get(field).allows(value) and limits.get(field).allows(value))
-    }
-  }
-
-  claim postings.files_record(row, after)
-
-  prove every field: Text {
-    after.get(field).allows(none)
-      == (before.get(field).allows(none) and limits.get(field).allows(none))
   }
 }

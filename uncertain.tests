@@ -118,12 +118,30 @@ test "a mistake is corrected by removing the record and adding it again" {
   }
 }
 
-fn random_conditions(edit rng: random.Rng) -> List<Condition> {
+fn random_lists(edit rng: random.Rng) -> List<Condition> {
   List.filled_by(1 + rng.below(3), _ => {
     field = "field {rng.below(4)}"
     values = List.filled_by(1 + rng.below(3), _ => "value {rng.below(6)}")
     if rng.below(5) == 0 { none_of(field, values) } else { one_of(field, values) }
   })
+}
+
+fn random_dates(edit rng: random.Rng) -> List<Condition> {
+  List.filled_by(1 + rng.below(3), _ => {
+    field = "field {rng.below(4)}"
+    values = List.filled_by(1 + rng.below(6), _ => "{rng.below(20)}") + ["value {rng.below(2)}"]
+    low = rng.below(20)
+    match rng.below(4) {
+      0 => one_of(field, values)
+      1 => none_of(field, values)
+      2 => between(field, low - 10, low + rng.below(10))
+      else => outside(field, low, low + rng.below(4))
+    }
+  })
+}
+
+fn random_conditions(edit rng: random.Rng, has_dates: Bool) -> List<Condition> {
+  if has_dates { random_dates(edit rng) } else { random_lists(edit rng) }
 }
 
 fn search_by_scanning(index: Index, conditions: [Condition]) -> Matches {
@@ -149,19 +167,20 @@ fn fresh_postings(index: Index) -> Postings {
 
 // The model in tests/ has three records, so its rows never leave the first word of a bit set.
 test "the postings change no answer while hundreds of records come and go" {
+  has_dates = each(false, true)
   var rng = random.new(each(1, 2, 3)), index = Index.new()
   for step in 0..3000 {
     id = "item {rng.below(400)}"
     if not index.has(id) {
-      index.add(id, random_conditions(edit rng)) catch NoOptionsLeft(_) {}
+      index.add(id, random_conditions(edit rng, has_dates)) catch NoOptionsLeft(_) {}
     } else if rng.below(3) == 0 {
       index.remove(id)
     } else {
-      index.narrow(id, random_conditions(edit rng)) catch NoOptionsLeft(_) {}
+      index.narrow(id, random_conditions(edit rng, has_dates)) catch NoOptionsLeft(_) {}
     }
 
     if step % 20 == 0 {
-      query = random_conditions(edit rng)
+      query = random_conditions(edit rng, has_dates)
       expect index.search(query) == search_by_scanning(index, query)
       expect index.postings == fresh_postings(index)
     }

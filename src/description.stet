@@ -28,30 +28,9 @@ pub fn Description.of(conditions: [Condition]) -> Description {
 
 pub fn Description.get(self, field: Str) -> read Values { @fields.get(field) else anything }
 
-// Keeps only the values that the other description also has.
-pub fn Description.narrow(edit self, other: Description) {
-  claim every field: Text {
-    every value: Text? {
-      @get(field).allows(value)
-        == ((old self).get(field).allows(value) and other.get(field).allows(value))
-    }
-  }
-
-  claim every field: Text {
-    other.fields.has(field) or identical(@get(field), (old self).get(field))
-  }
-
-  for name, values in other.fields {
-    invariant every field: Text {
-      every value: Text? {
-        @get(field).allows(value)
-          == ((old self).get(field).allows(value)
-            and (_rest.has(field) or other.get(field).allows(value)))
-      }
-    }
-
-    @restrict(name, values)
-  }
+// Returns a field's values, to be changed in place.
+pub fn Description.entry(edit self, field: Str) -> edit Values {
+  @fields.get_or_insert(field, anything)
 }
 
 // Keeps only those of a field's values that are also in the given set.
@@ -64,7 +43,7 @@ fn Description.restrict(edit self, field: Str, values: Values) {
     other == field or identical(@get(other), (old self).get(other))
   }
 
-  @fields.get_or_insert(field, anything).restrict(values)
+  @entry(field).restrict(values)
 }
 
 // Returns the first of the other's fields in which the two have no value in common.

@@ -2,12 +2,23 @@
 // records that it would exclude, and leaves the others to be judged.
 
 import ./description { Description }
+import ./number { has_one_spelling, number_of, spell, to_number }
+import ./ordered { OrderedSet }
+import ./range_index { RangeIndex }
+import ./range_set { Range }
+import ./ranged { Ranged }
 import ./row_set { RowSet }
 import ./values { Values, anything }
 
-// `listed` has the rows whose options for this field are a `:one_of`, and `holders` has them again
-// under each of those options. Other rows are always candidates, so unknown fields cost nothing.
-type Column { listed: RowSet = RowSet(), holders: Map<Text, RowSet> = Map() }
+// `listed` has the rows whose options for this field are finite. They're in `holders` again under
+// each option that they name, and in `ranges` under each range. Other rows are always candidates,
+// so unknown fields cost nothing.
+type Column {
+  listed: RowSet = RowSet(),
+  holders: Map<Text, RowSet> = Map(),
+  numbers: OrderedSet<Int> = OrderedSet(),  // Lets a range find the keys of `holders` that it has.
+  ranges: RangeIndex = RangeIndex(),
+}
   // So a column can be dropped once it lists no rows.
   claim every row: Size {
     every value: Text {
@@ -15,8 +26,13 @@ type Column { listed: RowSet = RowSet(), holders: Map<Text, RowSet> = Map() }
     }
   }
 
+  claim every row: Size {
+    every range: Range { not @ranges.has(row, range) or @listed.has(row) }
+  }
+
   // A value that no row has any more is dropped.
   claim every _, rows in @holders { not rows.is_empty() }
+  claim every number: Int { @numbers.has(number) == @holders.has(spell(number)) }
 
 pub type Postings { columns: Map<Text, Column> }
   // A field that no row lists any more is dropped.
@@ -44,63 +60,66 @@ pub fn Postings.add(edit self, row: Size, record: Description) {
 
     invariant @is_same_except(row, old self)
 
-    if values is :one_of(options) { @columns.get_or_insert(name, Column {}).add(row, options) }
+    @file(row, name, values)
   }
 }
 
-// Files a row under the options that the limits leave it. Call this before narrowing the record.
-pub fn Postings.narrow(edit self, row: Size, record: Description, limits: Description) {
+fn Postings.file(edit self, row: Size, field: Str, options: Values) {
+  proved require @files(row, field, anything)
+
+  claim @files(row, field, options)
+  claim @is_same_except_at(row, field, old self)
+
+  if options.is_finite() { @columns.get_or_insert(field, Column {}).add(row, options) }
+}
+
+// Drops the options that the limits rule out, from a row's record and from its entries.
+pub fn Postings.narrow(edit self, row: Size, edit record: Description, limits: Description) {
   proved require @files_record(row, record)
 
   claim every field: Text {
-    @files_both(row, field, record.get(field), limits.get(field))
+    every value: Text? {
+      record.get(field).allows(value)
+        == ((old record).get(field).allows(value) and limits.get(field).allows(value))
+    }
   }
 
+  claim every field: Text {
+    limits.fields.has(field) or identical(record.get(field), (old record).get(field))
+  }
+
+  claim @files_record(row, record)
   claim @is_same_except(row, old self)
 
   for name, limit in limits.fields {
     invariant every field: Text {
-      if _rest.has(field) {
-        @files(row, field, record.get(field))
-      } else {
-        @files_both(row, field, record.get(field), limits.get(field))
+      every value: Text? {
+        record.get(field).allows(value)
+          == ((old record).get(field).allows(value)
+            and (_rest.has(field) or limits.get(field).allows(value)))
       }
     }
 
+    invariant @files_record(row, record)
     invariant @is_same_except(row, old self)
 
-    @restrict(row, name, record.get(name), limit)
+    @restrict(row, name, edit record.entry(name), limit)
   }
 }
 
-// Touches only the entries that change, since a field may have far more options than the limit
-// names.
-fn Postings.restrict(edit self, row: Size, field: Text, options: Values, limit: Values) {
+fn Postings.restrict(edit self, row: Size, field: Str, edit options: Values, limit: Values) {
   proved require @files(row, field, options)
 
-  claim @files_both(row, field, options, limit)
-  claim every other: Size {
-    every name: Text {
-      (other == row and name == field) or @is_same_at(other, name, old self)
-    }
-  }
+  claim options.is_common_part(old options, limit)
+  claim @files(row, field, options)
+  claim @is_same_except_at(row, field, old self)
 
-  match options {
-    :one_of(listed) => {
-      edit column = @columns.get(field) else never
-      match limit {
-        :one_of(kept) => column.remove_options(row, listed.difference(kept))
-        :none_of(ruled_out) => column.remove_options(row, ruled_out)
-        :ranged(_) => {
-          column.remove(row, options)
-          if column.listed.is_empty() { @columns.swap_remove(field) }
-        }
-      }
-    }
-    :none_of(ruled_out) => if limit is :one_of(listed) {
-      @columns.get_or_insert(field, Column {}).add(row, listed.difference(ruled_out))
-    }
-    :ranged(_) => {}
+  if options.is_finite() {
+    edit column = @columns.get(field) else never
+    column.restrict(row, edit options, limit)
+  } else {
+    options.restrict(limit)
+    @file(row, field, options)
   }
 }
 
@@ -141,19 +160,120 @@ pub fn Postings.candidates(self, wanted: Description, rows: RowSet) -> List<Size
       }
     }
 
-    if acceptable is :one_of(values) and @columns.get(field) is some(column) {
-      left.remove_all(column.rows_without(values))
+    if acceptable is not :none_of(_) and @columns.get(field) is some(column) {
+      left.remove_all(column.rows_missing(acceptable))
     }
   }
 
   left.list()
 }
 
-fn Column.add(edit self, row: Size, options: Set<Text>) {
-  claim every other: Size {
-    @listed.has(other) == ((old @listed).has(other) or other == row)
+fn Column.add(edit self, row: Size, options: Values) {
+  proved require options.is_finite() and @files(row, anything)
+
+  claim @files(row, options)
+  claim @is_same_except(row, old self)
+
+  @listed.add(row)
+  @add_options(row, options.named())
+  if options is :ranged(ranged) { @refile(row, ranged.ranges(), ranged) }
+}
+
+// Touches only the entries that change, since a field may have far more options than the limit
+// names.
+fn Column.restrict(edit self, row: Size, edit options: Values, limit: Values) {
+  proved require options.is_finite() and @files(row, options)
+
+  claim options.is_common_part(old options, limit) and options.is_finite()
+  claim @files(row, options)
+  claim @is_same_except(row, old self)
+
+  // This turns the listed numbers into ranges, which happens only once.
+  if options is :one_of(_) and limit is :ranged(_) {
+    @remove(row, options)
+    options.restrict(limit)
+    return @add(row, options)
   }
 
+  if limit.is_finite() {
+    @remove_options(row, options.named().difference(limit.named()))
+  } else {
+    @remove_options(row, limit.named())
+  }
+
+  if edit options is :ranged(ranged) {
+    changed = ranged.restrict(limit.to_ranged())
+    @refile(row, changed, ranged)
+  } else {
+    options.restrict(limit)
+  }
+}
+
+fn Column.remove(edit self, row: Size, options: Values) {
+  proved require @files(row, options)
+
+  claim @files(row, anything)
+  claim @is_same_except(row, old self)
+
+  if not options.is_finite() { return }
+  @remove_options(row, options.named())
+  if options is :ranged(ranged) {
+    ranges = ranged.ranges()
+    for at, range in ranges {
+      invariant every other: Size {
+        every filed: Range {
+          @ranges.has(other, filed)
+            == ((old @ranges).has(other, filed) and not (other == row and ranges[..at].has(filed)))
+        }
+      }
+
+      @ranges.remove(row, range)
+    }
+  }
+
+  @listed.remove(row)
+}
+
+// Gives the row an entry for each of these ranges that's one of its options, and none for the rest.
+fn Column.refile(edit self, row: Size, changed: [Range], options: Ranged) {
+  proved require @listed.has(row)
+
+  claim identical(self, Column { ..old self, ranges: @ranges })
+  claim every other: Size {
+    every range: Range {
+      @ranges.has(other, range)
+        == if other == row and changed.has(range) {
+          options.numbers.has_range(range)
+        } else {
+          (old @ranges).has(other, range)
+        }
+    }
+  }
+
+  for at, next in changed {
+    invariant every other: Size {
+      every range: Range {
+        @ranges.has(other, range)
+          == if other == row and changed[..at].has(range) {
+            options.numbers.has_range(range)
+          } else {
+            (old @ranges).has(other, range)
+          }
+      }
+    }
+
+    if options.numbers.contains_range(next) {
+      @ranges.add(row, next)
+    } else {
+      @ranges.remove(row, next)
+    }
+  }
+}
+
+fn Column.add_options(edit self, row: Size, options: Set<Text>) {
+  proved require @listed.has(row)
+
+  claim identical(@listed, old @listed) and identical(@ranges, old @ranges)
   claim every other: Size {
     every value: Text {
       @holds(other, value)
@@ -170,32 +290,21 @@ fn Column.add(edit self, row: Size, options: Set<Text>) {
       }
     }
 
-    @holders.get_or_insert(option, RowSet()).add(row)
-  }
+    invariant every number: Int { @numbers.has(number) == @holders.has(spell(number)) }
 
-  @listed.add(row)
-}
-
-fn Column.remove(edit self, row: Size, values: Values) {
-  proved require every value: Text { @holds(row, value) == values.lists(value) }
-
-  claim every other: Size {
-    @listed.has(other) == ((old @listed).has(other) and other != row)
-  }
-
-  claim every other: Size {
-    every value: Text {
-      @holds(other, value) == ((old self).holds(other, value) and other != row)
+    edit rows = @holders.get_or_insert(option, RowSet())
+    if rows.is_empty() and to_number(option) is some(number) {
+      proof has_one_spelling(number)
+      @numbers.add(number)
     }
-  }
 
-  if values is :one_of(options) { @remove_options(row, options) }
-  @listed.remove(row)
+    rows.add(row)
+  }
 }
 
 // The row needn't have all of these, since evidence may rule out a value that it never had.
 fn Column.remove_options(edit self, row: Size, options: Set<Text>) {
-  claim identical(@listed, old @listed)
+  claim identical(@listed, old @listed) and identical(@ranges, old @ranges)
   claim every other: Size {
     every value: Text {
       @holds(other, value)
@@ -212,13 +321,66 @@ fn Column.remove_options(edit self, row: Size, options: Set<Text>) {
       }
     }
 
+    invariant every number: Int { @numbers.has(number) == @holders.has(spell(number)) }
+
     edit rows = @holders.get(option) else continue
     rows.remove(row)
-    if rows.is_empty() { @holders.swap_remove(option) }
+    if not rows.is_empty() { continue }
+
+    @holders.swap_remove(option)
+    if to_number(option) is some(number) {
+      proof has_one_spelling(number)
+      @numbers.remove(number)
+    }
   }
 }
 
-// Returns the listed rows that have none of these values as an option.
+// Returns the listed rows that have no acceptable option.
+fn Column.rows_missing(self, acceptable: Values) -> RowSet {
+  proved require acceptable is not :none_of(_)
+
+  claim every row: Size { result.has(row) == @misses(row, acceptable) }
+
+  var rows = if acceptable is :ranged(ranged) {
+    @rows_without(@named_in(ranged))
+  } else {
+    @rows_without(acceptable.named())
+  }
+
+  if @ranges.is_empty() { return rows }
+
+  spec unnamed = rows
+  meeting = @ranges.rows_meeting(acceptable.to_ranged().numbers)
+  for at, row in meeting {
+    invariant every other: Size {
+      rows.has(other) == (unnamed.has(other) and not meeting[..at].has(other))
+    }
+
+    rows.remove(row)
+  }
+
+  rows
+}
+
+// Returns acceptable values, among them all that some row names.
+fn Column.named_in(self, acceptable: Ranged) -> Set<Text> {
+  claim every value in result { acceptable.allows(value) }
+  claim every value, _ in @holders { result.has(value) or not acceptable.allows(value) }
+
+  match acceptable.other_text() {
+    :one_of(text) => {
+      numbers = acceptable.ranges().flat_map(range => @numbers.between(range.low, range.high))
+      Set.of(numbers.map(spell)).union(text)
+    }
+    :none_of(_) => Set.of(@holders.filter_map((value, _) => if acceptable.has(value) {
+      copy value
+    } else {
+      none
+    }))
+  }
+}
+
+// Returns the listed rows that name none of these values as an option.
 fn Column.rows_without(self, values: Set<Text>) -> RowSet {
   claim every row: Size {
     result.has(row) == (@listed.has(row) and every value in values { not @holds(row, value) })
@@ -241,6 +403,29 @@ spec fn Column.holds(self, row: Size, value: Text) -> Bool {
   @holders.get(value) is some(rows) and rows.has(row)
 }
 
+spec fn Column.files(self, row: Size, options: Values) -> Bool {
+  @listed.has(row) == options.is_finite()
+    and (every value: Text { @holds(row, value) == options.lists(value) })
+    and every range: Range { @ranges.has(row, range) == options.lists_range(range) }
+}
+
+spec fn Column.is_same_except(self, row: Size, before: Column) -> Bool {
+  every other: Size {
+    other == row
+      or (@listed.has(other) == before.listed.has(other)
+        and (every value: Text { @holds(other, value) == before.holds(other, value) })
+        and every range: Range { @ranges.has(other, range) == before.ranges.has(other, range) })
+  }
+}
+
+spec fn Column.misses(self, row: Size, acceptable: Values) -> Bool {
+  @listed.has(row)
+    and (every value: Text { not (@holds(row, value) and acceptable.allows(value)) })
+    and every number: Int {
+      not (@ranges.covers(row, number) and acceptable.allows(spell(number)))
+    }
+}
+
 pub spec fn Postings.lists(self, row: Size, field: Text) -> Bool {
   @columns.get(field) is some(column) and column.listed.has(row)
 }
@@ -249,24 +434,17 @@ pub spec fn Postings.holds(self, row: Size, field: Text, value: Text) -> Bool {
   @columns.get(field) is some(column) and column.holds(row, value)
 }
 
-// Whether the row's field has just the entries that it should if these are its options.
-pub spec fn Postings.files(self, row: Size, field: Text, options: Values) -> Bool {
-  @lists(row, field) == (options is :one_of(_))
-    and every value: Text { @holds(row, field, value) == options.lists(value) }
+pub spec fn Postings.holds_range(self, row: Size, field: Text, range: Range) -> Bool {
+  @columns.get(field) is some(column) and column.ranges.has(row, range)
 }
 
-// The same, for the options that are in both sets.
-pub spec fn Postings.files_both(
-  self,
-  row: Size,
-  field: Text,
-  ours: Values,
-  theirs: Values,
-) -> Bool {
-  is_listed = ours is :one_of(_) or theirs is :one_of(_)
-  @lists(row, field) == is_listed and every value: Text {
-    @holds(row, field, value) == (is_listed and ours.allows(value) and theirs.allows(value))
-  }
+// Whether the row's field has just the entries that it should if these are its options.
+pub spec fn Postings.files(self, row: Size, field: Text, options: Values) -> Bool {
+  @lists(row, field) == options.is_finite()
+    and (every value: Text { @holds(row, field, value) == options.lists(value) })
+    and every range: Range {
+      @holds_range(row, field, range) == options.lists_range(range)
+    }
 }
 
 pub spec fn Postings.files_record(self, row: Size, record: Description) -> Bool {
@@ -276,14 +454,26 @@ pub spec fn Postings.files_record(self, row: Size, record: Description) -> Bool 
 // Whether the row's field has the entries that it had before.
 pub spec fn Postings.is_same_at(self, row: Size, field: Text, before: Postings) -> Bool {
   @lists(row, field) == before.lists(row, field)
-    and every value: Text { @holds(row, field, value) == before.holds(row, field, value) }
+    and (every value: Text { @holds(row, field, value) == before.holds(row, field, value) })
+    and every range: Range {
+      @holds_range(row, field, range) == before.holds_range(row, field, range)
+    }
 }
 
-// Whether the row's options and the acceptable values are both lists, with nothing in common.
+spec fn Postings.is_same_except_at(self, row: Size, field: Text, before: Postings) -> Bool {
+  every other: Size {
+    every name: Text {
+      (other == row and name == field) or @is_same_at(other, name, before)
+    }
+  }
+}
+
+// Whether the row's options are finite, and all miss an acceptable list or range. A query that just
+// rules values out skips nothing.
 pub spec fn Postings.misses(self, row: Size, field: Text, acceptable: Values) -> Bool {
-  @lists(row, field)
-    and acceptable is :one_of(values)
-    and every value in values { not @holds(row, field, value) }
+  acceptable is not :none_of(_)
+    and @columns.get(field) is some(column)
+    and column.misses(row, acceptable)
 }
 
 pub spec fn Postings.excludes(self, row: Size, wanted: Description) -> Bool {

@@ -1,4 +1,4 @@
-import ../uncertain { Condition, exactly, none_of, one_of }
+import ../uncertain { Condition, at_most, between, exactly, in_ranges, none_of, one_of, outside }
 
 fn records() -> List<Description> {
   [
@@ -36,4 +36,33 @@ test "removed rows leave nothing behind" {
 
   for row in [0, 1, 3] { postings.remove(row, records()[row]) }
   expect postings.columns.is_empty()
+}
+
+fn dated_candidates(query: Condition) -> List<Size> {
+  dates: List<List<Condition>> = [
+    [between("date", -600, -450), none_of("date", ["-500"])],
+    [in_ranges("date", [Range { low: -450, high: -400 }, Range { low: 100, high: 200 }])],
+    [at_most("date", -700)],
+    [one_of("date", ["-500", "30"])],
+    [one_of("date", ["150", "modern"]), outside("date", 0, 0)],
+    [outside("date", 1, 10)],
+  ]
+
+  var postings = Postings(), rows = RowSet()
+  for row, facts in dates {
+    postings.add(row, Description.of(facts))
+    rows.add(row)
+  }
+
+  postings.candidates(Description.of([query]), rows)
+}
+
+// Row 5 may hold any text, so it's always a candidate.
+test "rows whose ranges and listed years all miss aren't candidates" {
+  expect dated_candidates(exactly("date", "-500")) == [3, 5]
+  expect dated_candidates(one_of("date", ["-450", "modern"])) == [0, 1, 4, 5]
+  expect dated_candidates(between("date", -399, 99)) == [3, 5]
+  expect dated_candidates(between("date", 150, 150)) == [1, 4, 5]
+  expect dated_candidates(at_most("date", -601)) == [2, 5]
+  expect dated_candidates(outside("date", -600, 200)) == [2, 4, 5]
 }

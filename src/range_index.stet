@@ -21,6 +21,8 @@ pub type RangeIndex { by_low: OrderedSet<Entry>, by_high: OrderedSet<Entry> }
     @by_high.has(entry) == @by_low.has((entry.0, entry.2, entry.1, entry.3))
   }
 
+RangeIndex is Equal
+
 // A block at this level has 2 << level numbers.
 type Level = Int where 0 <= it <= 63
 

@@ -65,6 +65,12 @@ pub fn RangeSet.contains(self, number: Int) -> Bool {
   @run_from(number) is some(run) and run.low == number
 }
 
+pub fn RangeSet.contains_range(self, range: Range) -> Bool {
+  claim result == @has_range(range)
+
+  @range_reaching(range.high) == range
+}
+
 // Returns the lowest and the highest number, or none if the set is empty.
 pub fn RangeSet.bounds(self) -> Range? {
   claim if result is some(bounds) { @has(bounds.low) and @has(bounds.high) }

@@ -36,9 +36,38 @@ pub spec fn Values.allows(self, value: Text?) -> Bool {
   }
 }
 
-// Whether the set is a list of options, and this is one of them.
-pub spec fn Values.lists(self, value: Text) -> Bool {
-  self is :one_of(listed) and listed.has(value)
+// Whether the set has only the values and ranges that it lists, and so no unnamed value.
+internal fn Values.is_finite(self) -> Bool {
+  claim result == not @allows(none)
+
+  match self {
+    :one_of(_) => true
+    :none_of(_) => false
+    :ranged(ranged) => ranged.other_text() is :one_of(_)
+  }
+}
+
+// Returns the values that the set lists or rules out one by one, and not as part of a range.
+internal fn Values.named(self) -> read Set<Text> {
+  match self {
+    :one_of(named) | :none_of(named) => named
+    :ranged(ranged) => ranged.other_text().named()
+  }
+}
+
+// Whether the set is finite, and names this as one of its options.
+pub spec fn Values.lists(self, value: Text) -> Bool { @is_finite() and @named().has(value) }
+
+// Whether the set is finite, and this is one of its ranges.
+pub spec fn Values.lists_range(self, range: Range) -> Bool {
+  @is_finite() and self is :ranged(ranged) and ranged.numbers.has_range(range)
+}
+
+// Whether the set has just the values that are in both of these.
+pub spec fn Values.is_common_part(self, ours: Values, theirs: Values) -> Bool {
+  every value: Text? {
+    @allows(value) == (ours.allows(value) and theirs.allows(value))
+  }
 }
 
 pub fn Values.has(self, value: Str) -> Bool {
