@@ -361,10 +361,12 @@ pub fn Index.search(self, conditions: [Condition]) -> Matches {
   // Judging every record would give the same answers, so only this would notice.
   claim Query.judge.calls.size <= @postings.candidates(Query(conditions).wanted, @rows.in_use).size
 
-  query = Query(conditions)
+  var query = Query(conditions)
   rows = @postings.candidates(query.wanted, @rows.in_use)
   var matches = Matches { certain: [], possible: [] }
+  spec asked = query
   for at, row in rows {
+    invariant identical(query.conditions, conditions)
     invariant every other: Text {
       matches.certain.has(other)
         == (@is_among(other, rows[..at]) and @is_certain(other, conditions))
@@ -397,7 +399,7 @@ pub fn Index.search(self, conditions: [Condition]) -> Matches {
     @is_among(id, rows)
       or (queries.is_excluded(record, conditions) and not queries.is_certain(record, conditions))
   } by {
-    skipped_is_excluded(@postings, @rows.at(@records.position(id) else never), record, query)
+    skipped_is_excluded(@postings, @rows.at(@records.position(id) else never), record, asked)
   }
 
   matches.certain.sort()

@@ -145,7 +145,7 @@ fn random_conditions(edit rng: random.Rng, has_dates: Bool) -> List<Condition> {
 }
 
 fn search_by_scanning(index: Index, conditions: [Condition]) -> Matches {
-  query = Query(conditions)
+  var query = Query(conditions)
   var matches = Matches { certain: [], possible: [] }
   for id in index.ids() {
     match query.judge(index.records[id]) {

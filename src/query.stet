@@ -2,6 +2,7 @@
 
 import ./condition { Condition, are_in_order, first_mention }
 import ./description { Description }
+import ./values { Values }
 
 // A possible match holds the fields that would have to be settled, in the query's order.
 pub type Verdict = certain | possible(List<Text>) | excluded
@@ -10,29 +11,38 @@ pub type Verdict = certain | possible(List<Text>) | excluded
 pub type Query {
   pub readonly wanted: Description,
   pub readonly conditions: ProofOnly<List<Condition>>,
+
+  // The wanted lists that a ranged record has been judged by, so that each is converted only once.
+  as_ranges: Map<Text, Values>,
 }
   claim @wanted.means(@conditions)
   claim are_in_order(@wanted.fields.keys(), @conditions)
+  claim every field, values in @as_ranges {
+    every value: Text? { values.allows(value) == @wanted.get(field).allows(value) }
+  }
 
 pub fn Query.new(conditions: [Condition]) -> Query {
   claim identical(result.conditions, conditions)
 
-  Query { wanted: Description.of(conditions), conditions: proof_only(conditions) }
+  Query { wanted: Description.of(conditions), conditions: proof_only(conditions), as_ranges: Map() }
 }
 
-pub fn Query.judge(self, record: Description) -> Verdict {
+pub fn Query.judge(edit self, record: Description) -> Verdict {
   proved require record.has_options()
 
+  claim identical(@conditions, old @conditions) and identical(@wanted, old @wanted)
   claim (result is :certain) == is_certain(record, @conditions)
   claim (result is :excluded) == is_excluded(record, @conditions)
   claim if result is :possible(fields) { are_unsettled(fields, record, @conditions) }
   claim if result is :possible(fields) { are_in_order(fields, @conditions) }
 
-  if record.conflict_with(@wanted) is not none { return :excluded }
-
-  prove every field: Text { record.can_pass(@conditions, field) }
   var unsettled = List<Text>()
-  for field, acceptable in @wanted.fields {
+  for field, wanted in @wanted.fields {
+    invariant every name, values in @as_ranges {
+      every value: Text? { values.allows(value) == @wanted.get(name).allows(value) }
+    }
+
+    invariant every name: Text { _rest.has(name) or record.can_pass(@conditions, name) }
     invariant unsettled.all_distinct(name => name)
     invariant every name: Text {
       unsettled.has(name) == (not _rest.has(name) and record.can_fail(@conditions, name))
@@ -47,7 +57,15 @@ pub fn Query.judge(self, record: Description) -> Verdict {
       }
     }
 
-    if not record.get(field).is_within(acceptable) { unsettled.push(field) }
+    options = record.get(field)
+    acceptable = if options is :ranged(_) and wanted is not :ranged(_) {
+      @as_ranges.get_or_insert_by(field, () => :ranged(wanted.to_ranged()))
+    } else {
+      wanted
+    }
+
+    if not options.overlaps(acceptable) { return :excluded }
+    if not options.is_within(acceptable) { unsettled.push(field) }
   }
 
   if unsettled.is_empty() { :certain } else { :possible(unsettled) }

@@ -3,7 +3,8 @@ import ../uncertain { exactly, none_of, one_of, unknown }
 // Judges a pot that's from one of two regions, isn't gold, and has an unknown maker.
 fn judge_pot(conditions: [Condition]) -> Verdict {
   pot = Description.of([one_of("region", ["Attica", "Corinth"]), none_of("material", ["gold"])])
-  Query(conditions).judge(pot)
+  var query = Query(conditions)
+  query.judge(pot)
 }
 
 test "a match is certain when every option is acceptable" {

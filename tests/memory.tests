@@ -1,7 +1,7 @@
 // Checks that a record gives back the memory of the options that it loses.
 
 import tasks
-import uncertain { Condition, Index, exactly, none_of, one_of }
+import uncertain { Condition, Index, at_least, at_most, exactly, none_of, one_of, outside }
 
 const makers: List<Text> = List.filled_by(500, n => "maker {n}")
 
@@ -48,6 +48,23 @@ test "however a field is narrowed, it keeps no room for the options that it lost
   expect_to_fit((index, id) => index.add(id, path))
   expect_to_fit((index, id) => {
     index.add(id, [])
+    for evidence in path.chunks(1) { index.narrow(id, evidence) }
+  })
+}
+
+test "a range that's settled keeps no room for the pieces that it was cut into" {
+  odd = List.filled_by(1000, n => "{2 * n + 1}")
+  last_evidence = each(exactly("date", "0"), at_most("date", 0))
+  expect_to_fit((index, id) => {
+    index.add(id, [exactly("maker", makers[0]), at_least("date", 0), none_of("date", odd)])
+    index.narrow(id, [last_evidence])
+  })
+}
+
+test "a field that a range has touched keeps no room for the text that it lost" {
+  path = path_to_first_maker(each(Wording.all), each(40, 499))
+  expect_to_fit((index, id) => {
+    index.add(id, [outside("maker", 0, 9)])
     for evidence in path.chunks(1) { index.narrow(id, evidence) }
   })
 }
