@@ -2,6 +2,7 @@
 
 import random
 import uncertain { Condition, Index, exactly, none_of, one_of }
+import ./timing { time, time_search }
 
 // Of every 100 fields, 1 is unknown, 9 have two options, and the rest are known.
 fn random_fact(edit rng: random.Rng, field: Str, value_count: Int) -> Condition {
@@ -10,19 +11,6 @@ fn random_fact(edit rng: random.Rng, field: Str, value_count: Int) -> Condition 
     1..=9 => one_of(field, ["{rng.below(value_count)}", "{rng.below(value_count)}"])
     else => exactly(field, "{rng.below(value_count)}")
   }
-}
-
-fn time<E>(label: Str, work: fn() -> Text fails E) fails E {
-  start = Clock.monotonic()
-  outcome = work()
-  Console.print("{label}: {outcome} in {Clock.monotonic() - start}")
-}
-
-fn time_search(label: Str, index: Index, query: [Condition]) {
-  time("search by {label}", () => {
-    matches = index.search(query)
-    "{matches.certain.size} certain and {matches.possible.size} possible"
-  })
 }
 
 fn main() -> u8 {
