@@ -61,6 +61,14 @@ fn main() -> u8 {
     "{count - index.size()} records"
   })
 
+  for n in 0..count {
+    index.add("item {n}", [exactly("weight", "{rng.below(1000 * count)}")])
+  }
+
+  time_search("range among numbers that all differ", index, [
+    between("weight", 500 * count, 501 * count),
+  ])
+
   time("rule out of one range", () => {
     index.add("hoard", [at_least("count", 0)])
     for _ in 0..count {

@@ -2,10 +2,9 @@
 // records that it would exclude, and leaves the others to be judged.
 
 import ./description { Description }
-import ./number { has_one_spelling, number_of, spell, to_number }
-import ./ordered { OrderedSet }
+import ./number { number_of, spell, to_number }
 import ./range_index { RangeIndex }
-import ./range_set { Range }
+import ./range_set { Range, is_in_tidy }
 import ./ranged { Ranged }
 import ./row_set { RowSet }
 import ./values { Values, anything }
@@ -16,8 +15,11 @@ import ./values { Values, anything }
 type Column {
   listed: RowSet = RowSet(),
   holders: Map<Text, RowSet> = Map(),
-  numbers: OrderedSet<Int> = OrderedSet(),  // Lets a range find the keys of `holders` that it has.
   ranges: RangeIndex = RangeIndex(),
+
+  // The number that each key of `holders` is, for a search by range to scan. Keeping them in order
+  // would take twice as long to add a new one, even in a catalog that has no ranges.
+  numbers: List<Int?> = [],
 }
   // So a column can be dropped once it lists no rows.
   claim every row: Size {
@@ -32,7 +34,14 @@ type Column {
 
   // A value that no row has any more is dropped.
   claim every _, rows in @holders { not rows.is_empty() }
-  claim every number: Int { @numbers.has(number) == @holders.has(spell(number)) }
+  claim are_numbers_of(@numbers, @holders)
+
+// `numbers` follows from `holders`, and only shows the order of its keys.
+Column is Equal {
+  fn equals(self, other: Column) -> Bool {
+    @listed == other.listed and @holders == other.holders and @ranges == other.ranges
+  }
+}
 
 pub type Postings { columns: Map<Text, Column> }
   // A field that no row lists any more is dropped.
@@ -290,15 +299,10 @@ fn Column.add_options(edit self, row: Size, options: Set<Text>) {
       }
     }
 
-    invariant every number: Int { @numbers.has(number) == @holders.has(spell(number)) }
+    invariant are_numbers_of(@numbers, @holders)
 
-    edit rows = @holders.get_or_insert(option, RowSet())
-    if rows.is_empty() and to_number(option) is some(number) {
-      proof has_one_spelling(number)
-      @numbers.add(number)
-    }
-
-    rows.add(row)
+    @holders.get_or_insert(option, RowSet()).add(row)
+    if @holders.size > @numbers.size { @numbers.push(to_number(option)) }
   }
 }
 
@@ -321,16 +325,14 @@ fn Column.remove_options(edit self, row: Size, options: Set<Text>) {
       }
     }
 
-    invariant every number: Int { @numbers.has(number) == @holders.has(spell(number)) }
+    invariant are_numbers_of(@numbers, @holders)
 
-    edit rows = @holders.get(option) else continue
+    at = @holders.position(option) else continue
+    edit rows = @holders.value_at(at)
     rows.remove(row)
-    if not rows.is_empty() { continue }
-
-    @holders.swap_remove(option)
-    if to_number(option) is some(number) {
-      proof has_one_spelling(number)
-      @numbers.remove(number)
+    if rows.is_empty() {
+      @holders.swap_remove(option)
+      _ = @numbers.swap_remove(at)
     }
   }
 }
@@ -342,7 +344,7 @@ fn Column.rows_missing(self, acceptable: Values) -> RowSet {
   claim every row: Size { result.has(row) == @misses(row, acceptable) }
 
   var rows = if acceptable is :ranged(ranged) {
-    @rows_without(@named_in(ranged))
+    @rows_outside(ranged)
   } else {
     @rows_without(acceptable.named())
   }
@@ -362,22 +364,36 @@ fn Column.rows_missing(self, acceptable: Values) -> RowSet {
   rows
 }
 
-// Returns acceptable values, among them all that some row names.
-fn Column.named_in(self, acceptable: Ranged) -> Set<Text> {
-  claim every value in result { acceptable.allows(value) }
-  claim every value, _ in @holders { result.has(value) or not acceptable.allows(value) }
-
-  match acceptable.other_text() {
-    :one_of(text) => {
-      numbers = acceptable.ranges().flat_map(range => @numbers.between(range.low, range.high))
-      Set.of(numbers.map(spell)).union(text)
-    }
-    :none_of(_) => Set.of(@holders.filter_map((value, _) => if acceptable.has(value) {
-      copy value
-    } else {
-      none
-    }))
+// Returns the listed rows that name no acceptable value as an option.
+fn Column.rows_outside(self, acceptable: Ranged) -> RowSet {
+  claim every row: Size {
+    result.has(row)
+      == (@listed.has(row)
+        and every value: Text { not (@holds(row, value) and acceptable.allows(value)) })
   }
+
+  ranges = acceptable.ranges()
+  text = acceptable.other_text()
+  var rows = if text is :one_of(values) { @rows_without(values) } else { @listed }
+  spec start = rows
+  for at, key in @numbers {
+    invariant every row: Size {
+      rows.has(row)
+        == (start.has(row) and every done in 0..at {
+          not (@holders.value_at(done).has(row) and acceptable.allows(@holders.key_at(done)))
+        })
+    }
+
+    is_acceptable = if key is some(number) {
+      is_in_tidy(number, ranges)
+    } else {
+      text is :none_of(ruled_out) and not ruled_out.has(@holders.key_at(at))
+    }
+
+    if is_acceptable { rows.remove_all(@holders.value_at(at)) }
+  }
+
+  rows
 }
 
 // Returns the listed rows that name none of these values as an option.
@@ -397,6 +413,11 @@ fn Column.rows_without(self, values: Set<Text>) -> RowSet {
   }
 
   rows
+}
+
+spec fn are_numbers_of(numbers: [Int?], holders: Map<Text, RowSet>) -> Bool {
+  numbers.size == holders.size
+    and every at, number in numbers { number == number_of(holders.key_at(at)) }
 }
 
 spec fn Column.holds(self, row: Size, value: Text) -> Bool {

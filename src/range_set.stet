@@ -229,6 +229,22 @@ fn RangeSet.range_reaching(self, start: Int) -> Range? {
   first
 }
 
+// Whether the number is in one of the ranges that `list` returned. It's quicker than `contains`.
+pub fn is_in_tidy(number: Int, ranges: [Range]) -> Bool {
+  proved require are_tidy(ranges)
+
+  claim result == is_in_any(number, ranges)
+
+  // A lone range is tested in one comparison, since a processor can't predict which side of it a
+  // number is on.
+  if ranges is [only] {
+    return u64.wrap(number -% only.low) <= u64.wrap(only.high -% only.low)
+  }
+
+  next = ranges.get(ranges.partition_point(range => range.high < number)) else return false
+  next.low <= number
+}
+
 fn key_of(range: Range) -> (Int, Int) { (range.high, range.low) }
 fn range_of(key: (Int, Int)) -> Range { Range { low: key.1, high: key.0 } }
 

@@ -211,7 +211,7 @@ type Dating = year | span | before | either_side
 
 fn distant_date(dating: Dating, n: Int) -> Condition {
   match dating {
-    :year => exactly("date", "{-100 - n}")
+    :year => exactly("date", "{-100 - n % 1000}")
     :span => between("date", -100_000 - n, -100 - n)
     :before => at_most("date", -100 - n)
     :either_side =>
