@@ -48,11 +48,11 @@ fn Description.restrict(edit self, field: Str, values: Values) {
 
 // Returns the first of the other's fields in which the two have no value in common.
 pub fn Description.conflict_with(self, other: Description) -> Str? {
-  claim if result is some(field) { not @get(field).overlaps(other.get(field)) }
-  claim (result is none) == every field, values in other.fields { @get(field).overlaps(values) }
+  claim if result is some(field) { not @get(field).meets(other.get(field)) }
+  claim (result is none) == every field, values in other.fields { @get(field).meets(values) }
   claim if result is some(field) {
     other.fields.position(field) is some(at) and every earlier in 0..at {
-      @get(other.fields.key_at(earlier)).overlaps(other.fields.value_at(earlier))
+      @get(other.fields.key_at(earlier)).meets(other.fields.value_at(earlier))
     }
   }
 

@@ -417,7 +417,7 @@ fn Column.rows_without(self, values: Set<Text>) -> RowSet {
 
 spec fn are_numbers_of(numbers: [Int?], holders: Map<Text, RowSet>) -> Bool {
   numbers.size == holders.size
-    and every at, number in numbers { number == number_of(holders.key_at(at)) }
+    and every at, entry in holders.entry_list() { numbers[at] == number_of(entry.key) }
 }
 
 spec fn Column.holds(self, row: Size, value: Text) -> Bool {

@@ -174,6 +174,8 @@ fn part_numbers(values: Set<Text>) -> (List<Range>, Set<Text>) {
 }
 
 pub spec fn Ranged.allows(self, value: Text?) -> Bool {
+  opaque  // Proofs about whole records don't need this, and it slows them down.
+
   if number_of(value) is some(number) { @numbers.has(number) } else { @text.value.allows(value) }
 }
 

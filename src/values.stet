@@ -1,6 +1,7 @@
 // Sets of values, for what a field may hold and for what a query accepts.
 
 import ./listed { keep_only, rule_out }
+import ./number { number_of, spell }
 import ./range_set { Range }
 import ./ranged { Ranged, lies_in }
 
@@ -70,6 +71,11 @@ pub spec fn Values.is_common_part(self, ours: Values, theirs: Values) -> Bool {
   }
 }
 
+// Whether some value is in both sets.
+pub spec fn Values.meets(self, other: Values) -> Bool {
+  any value: Text? { @allows(value) and other.allows(value) }
+}
+
 pub fn Values.has(self, value: Str) -> Bool {
   claim result == @allows(value)
 
@@ -88,6 +94,18 @@ pub fn is_anything(values: Values) -> Bool {
 
 // Returns the lowest and the highest value, if there are some and all are numbers.
 pub fn bounds(values: Values) -> Range? {
+  claim if result is some(ends) {
+    values.allows(spell(ends.low))
+      and values.allows(spell(ends.high))
+      and every value: Text? { not values.allows(value) or lies_in(value, [ends]) }
+  }
+
+  claim if result is none {
+    (every value: Text? { not values.allows(value) })
+      or any value: Text? { values.allows(value) and number_of(value) is none }
+  }
+
+  proof witnesses(values)
   match values {
     :one_of(listed) => Ranged.one_of(listed).bounds()
     :none_of(_) => none
