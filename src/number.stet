@@ -22,7 +22,7 @@ pub fn spell(number: Int) -> Text {
 
 // The number that a value is, if any. A value that nobody has named isn't one.
 pub spec fn number_of(value: Str?) -> Int? {
-  opaque  // Other proofs only need the lemma below.
+  opaque  // Other proofs only need the lemmas below.
 
   text = try value
   number = try parsed_int(text)
@@ -35,4 +35,10 @@ pub spec fn number_of(value: Str?) -> Int? {
 
 pub proof fn has_one_spelling(number: Int) {
   claim every value: Text? { (number_of(value) == number) == (value == spell(number)) }
+}
+
+pub proof fn numbers_are_spelled() {
+  claim every value: Text? {
+    if number_of(value) is some(number) { value == spell(number) }
+  }
 }

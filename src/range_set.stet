@@ -202,7 +202,7 @@ fn RangeSet.replace_with_rest(edit self, hit: Range, cut: Range, edit changed: L
 }
 
 // Returns the first unbroken run of numbers from `start` on.
-fn RangeSet.run_from(self, start: Int) -> Range? {
+pub fn RangeSet.run_from(self, start: Int) -> Range? {
   claim if result is some(run) {
     start <= run.low <= run.high and every number: Int { not run.has(number) or @has(number) }
   }

@@ -1,6 +1,6 @@
 // Sets of values that a range has touched.
 
-import ./number { has_one_spelling, number_of, spell, to_number }
+import ./number { has_one_spelling, number_of, numbers_are_spelled, spell, to_number }
 import ./other_text { OtherText }
 import ./range_set { Range, RangeSet, are_tidy, is_in_any }
 
@@ -129,6 +129,61 @@ internal fn Ranged.is_within(self, other: Ranged) -> Bool {
   @text.value.is_within(other.text.value) and @numbers.is_within(other.numbers)
 }
 
+// Whether every value in the set is listed. It stops at the first that isn't, so the list limits
+// the work however wide the ranges are.
+internal fn Ranged.has_only(self, listed: Set<Text>) -> Bool {
+  claim result == every value: Text? {
+    not @allows(value) or (value is some(name) and listed.has(name))
+  }
+
+  proof witnesses(self)
+  proof numbers_are_spelled()
+  if not (@text.value is :one_of(named) and listed.has_all(named)) { return false }
+
+  var start = Int.min_value()
+  loop {
+    invariant every number: Int {
+      number >= start or not @numbers.has(number) or listed.has(spell(number))
+    }
+
+    decreases Int.max_value() - start
+
+    run = @numbers.run_from(start) else return true
+    prove @allows(spell(run.low))
+    if not listed.has(spell(run.low)) { return false }
+    if run.low == Int.max_value() { return true }
+    start = run.low + 1
+  }
+}
+
+// Whether every value that isn't in the set is listed. The list limits the work here too.
+internal fn Ranged.lacks_only(self, listed: Set<Text>) -> Bool {
+  claim result
+    == every value: Text? { @allows(value) or (value is some(name) and listed.has(name)) }
+
+  proof witnesses(self)
+  proof numbers_are_spelled()
+  if not (@text.value is :none_of(named) and listed.has_all(named)) { return false }
+
+  var start = Int.min_value()
+  loop {
+    invariant every number: Int {
+      number >= start or @numbers.has(number) or listed.has(spell(number))
+    }
+
+    decreases Int.max_value() - start
+
+    if @numbers.run_from(start) is some(run) and run.low == start {
+      start = run.high
+    } else if not listed.has(spell(start)) {
+      return false
+    }
+
+    if start == Int.max_value() { return true }
+    start += 1
+  }
+}
+
 // Keeps only the values that are also in the other set, and returns each range that came or went.
 internal fn Ranged.restrict(edit self, other: Ranged) -> ignorable List<Range> {
   claim every value: Text? {
@@ -188,4 +243,7 @@ pub spec fn lies_in(value: Text?, ranges: [Range]) -> Bool {
 proof fn witnesses(ranged: Ranged) {
   claim every number: Int { ranged.numbers.has(number) == ranged.allows(spell(number)) }
   claim ranged.allows(none) == ranged.text.value.allows(none)
+  claim every name in ranged.text.value.named() {
+    ranged.allows(name) == (ranged.text.value is :one_of(_))
+  }
 }

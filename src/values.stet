@@ -125,7 +125,7 @@ pub fn Values.overlaps(self, other: Values) -> Bool {
     (:none_of(ruled_out), :one_of(listed)) => not ruled_out.has_all(listed)
     (:none_of(_), :none_of(_)) => true
     (:one_of(listed), :ranged(theirs)) => listed.any(value => theirs.has(value))
-    (:none_of(_), :ranged(theirs)) => @to_ranged().overlaps(theirs)
+    (:none_of(ruled_out), :ranged(theirs)) => not theirs.has_only(ruled_out)
     (:ranged(ours), :ranged(theirs)) => ours.overlaps(theirs)
     (:ranged(ours), _) => ours.overlaps(other.to_ranged())
   }
@@ -143,7 +143,7 @@ pub fn Values.is_within(self, other: Values) -> Bool {
     (:none_of(_), :one_of(_)) => false
     (:none_of(ours), :none_of(theirs)) => ours.has_all(theirs)
     (:one_of(listed), :ranged(theirs)) => listed.all(value => theirs.has(value))
-    (:none_of(_), :ranged(theirs)) => @to_ranged().is_within(theirs)
+    (:none_of(ruled_out), :ranged(theirs)) => theirs.lacks_only(ruled_out)
     (:ranged(ours), :ranged(theirs)) => ours.is_within(theirs)
     (:ranged(ours), _) => ours.is_within(other.to_ranged())
   }

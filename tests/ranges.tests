@@ -158,3 +158,15 @@ test "listed numbers have bounds too, but a missing record or an unknown field h
   expect index.bounds("coin", "date") == range(-20, 100)
   expect index.bounds("coin", "weight") is none and index.bounds("urn", "date") is none
 }
+
+test "ruling out each number of a range rules out the range" {
+  (low, high) = each((-1, 1), (lowest, lowest + 2), (highest - 2, highest))
+  var index = Index.new()
+  index.add("lamp", [none_of("date", ["{low}", "{low + 1}", "{high}", "modern"])])
+  index.add("urn", [none_of("date", ["{low}", "{high}"])])
+
+  others = outside("date", low, high)
+  expect found(index, [between("date", low, high)]) == "urn (date)"
+  expect found(index, [others, none_of("date", ["modern"])]) == "lamp, urn (date)"
+  expect found(index, [others, none_of("date", ["late"])]) == "lamp (date), urn (date)"
+}

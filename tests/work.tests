@@ -252,3 +252,12 @@ test "searching many ranged records with a long list takes linear work" {
     expect index.search([query]).possible.size == size
   })
 }
+
+test "a record with many values ruled out doesn't slow down a search by range" {
+  query = [each(between("date", -50, 50), outside("date", -50, 50), at_least("date", 0))]
+  expect_linear(size => {
+    var index = Index.new()
+    index.add("pot", [none_of("date", years(size) + names(size))])
+    for _ in 0..size { expect index.search(query).possible.size == 1 }
+  })
+}
