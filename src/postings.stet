@@ -376,6 +376,14 @@ fn Column.rows_outside(self, acceptable: Ranged) -> RowSet {
   text = acceptable.other_text()
   var rows = if text is :one_of(values) { @rows_without(values) } else { @listed }
   spec start = rows
+  prove every row: Size {
+    every at in 0..@holders.size {
+      if text is :one_of(named) and named.has(@holders.key_at(at)) {
+        not (start.has(row) and @holders.value_at(at).has(row))
+      }
+    }
+  }
+
   for at, key in @numbers {
     invariant every row: Size {
       rows.has(row)
@@ -390,6 +398,9 @@ fn Column.rows_outside(self, acceptable: Ranged) -> RowSet {
       text is :none_of(ruled_out) and not ruled_out.has(@holders.key_at(at))
     }
 
+    prove key == number_of(@holders.key_at(at))
+    prove acceptable.allows(@holders.key_at(at))
+      == (is_acceptable or (text is :one_of(named) and named.has(@holders.key_at(at))))
     if is_acceptable { rows.remove_all(@holders.value_at(at)) }
   }
 
