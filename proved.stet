@@ -1,7 +1,8 @@
 // Laws about several calls. This file is only here for its proofs, and users can't import it.
 
 import ./src/condition { accepts }
-import ./uncertain { Condition, Index, Matches, Ranged, exactly }
+import ./src/number { numbers_are_spelled, spell }
+import ./uncertain { Condition, Index, Matches, Ranged, between, exactly, none_of, one_of, outside }
 
 pub data Evidence { id: Text, conditions: List<Condition> }
 
@@ -149,6 +150,68 @@ pub fn convert_and_back(values: Ranged) -> Ranged? {
   Ranged.from_stand_in(values.stand_in())
 }
 
+// A range allows just what a list of its numbers does. The next two laws show that nothing else
+// about a condition matters.
+pub proof fn range_means_its_list(field: Text, low: Int, high: Int, numbers: List<Text>) {
+  require every value: Text {
+    numbers.has(value) == any number: Int { low <= number <= high and value == spell(number) }
+  }
+
+  claim mean_the_same([between(field, low, high)], [one_of(field, numbers)])
+  claim mean_the_same([outside(field, low, high)], [none_of(field, numbers)])
+
+  numbers_are_spelled()
+}
+
+// Runs a search in two wordings, on two indexes in which a record has the same options.
+pub fn search_both_ways(
+  ranged: Index,
+  listed: Index,
+  by_range: [Condition],
+  by_list: [Condition],
+  id: Text,
+) -> (Matches, Matches) {
+  proved require is_same_record(id, ranged, listed) and mean_the_same(by_range, by_list)
+
+  claim result.0.certain.has(id) == result.1.certain.has(id)
+  claim result.0.has_possible(id) == result.1.has_possible(id)
+  claim every ours in result.0.possible {
+    every theirs in result.1.possible {
+      if ours.id == id and theirs.id == id {
+        every field: Text { ours.unsettled.has(field) == theirs.unsettled.has(field) }
+      }
+    }
+  }
+
+  proof same_verdict(ranged, listed, by_range, by_list, id)
+  (ranged.search(by_range), listed.search(by_list))
+}
+
+// The same for evidence.
+pub fn narrow_both_ways(
+  edit ranged: Index,
+  edit listed: Index,
+  by_range: [Condition],
+  by_list: [Condition],
+  id: Text,
+) -> (Bool, Bool) {
+  proved require is_same_record(id, ranged, listed) and mean_the_same(by_range, by_list)
+
+  // Both refuse it or neither does, and the same options are left.
+  claim result.0 == result.1 and is_same_record(id, ranged, listed)
+
+  var refused = (false, false)
+  ranged.narrow(id, by_range) catch _ { refused.0 = true }
+  listed.narrow(id, by_list) catch _ { refused.1 = true }
+  refused
+}
+
+pub spec fn mean_the_same(ours: [Condition], theirs: [Condition]) -> Bool {
+  every field: Text {
+    every value: Text? { accepts(ours, field, value) == accepts(theirs, field, value) }
+  }
+}
+
 pub spec fn is_same_record(id: Text, ours: Index, theirs: Index) -> Bool {
   ours.has(id) == theirs.has(id) and every field: Text {
     every value: Text? {
@@ -178,4 +241,21 @@ spec fn is_match(index: Index, id: Text, query: [Condition]) -> Bool {
 proof fn match_can_pass(index: Index, id: Text, query: [Condition]) {
   claim is_match(index, id, query)
     == (index.has(id) and every field: Text { index.can_pass(id, query, field) })
+}
+
+proof fn same_verdict(ours: Index, theirs: Index, one: [Condition], other: [Condition], id: Text) {
+  require is_same_record(id, ours, theirs) and mean_the_same(one, other)
+
+  claim ours.is_certain(id, one) == theirs.is_certain(id, other)
+  claim is_match(ours, id, one) == is_match(theirs, id, other)
+  claim every fields: List<Text> {
+    not ours.are_unsettled(id, fields, one) or theirs.are_unsettled(id, fields, other)
+  }
+
+  prove every field: Text {
+    ours.can_pass(id, one, field) == theirs.can_pass(id, other, field)
+  }
+
+  match_can_pass(ours, id, one)
+  match_can_pass(theirs, id, other)
 }
