@@ -1,7 +1,7 @@
 // Laws about several calls. This file is only here for its proofs, and users can't import it.
 
 import ./src/condition { accepts }
-import ./src/number { numbers_are_spelled, spell }
+import ./src/number { spell }
 import ./uncertain { Condition, Index, Matches, Ranged, between, exactly, none_of, one_of, outside }
 
 pub data Evidence { id: Text, conditions: List<Condition> }
@@ -159,8 +159,6 @@ pub proof fn range_means_its_list(field: Text, low: Int, high: Int, numbers: Lis
 
   claim mean_the_same([between(field, low, high)], [one_of(field, numbers)])
   claim mean_the_same([outside(field, low, high)], [none_of(field, numbers)])
-
-  numbers_are_spelled()
 }
 
 // Runs a search in two wordings, on two indexes in which a record has the same options.

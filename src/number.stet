@@ -5,7 +5,6 @@
 pub fn to_number(value: Str) -> Int? {
   claim result == number_of(value)
 
-  proof int_reads_back(parsed_int(value) else 0, 0)
   number = try value.to_int()
   digits = value.bytes[if number < 0 { 1 } else { 0 }..]
   proof one_decimal(digits)
@@ -16,13 +15,12 @@ pub fn spell(number: Int) -> Text {
   claim never panics
   claim result.bytes == signed_decimal(number) and number_of(result) == number
 
-  proof int_reads_back(number, 0)
   "{number}"
 }
 
 // The number that a value is, if any. A value that nobody has named isn't one.
 pub spec fn number_of(value: Str?) -> Int? {
-  opaque  // Other proofs only need the lemmas below.
+  opaque  // Other proofs only need the lemma below.
 
   text = try value
   number = try parsed_int(text)
@@ -33,10 +31,7 @@ pub spec fn number_of(value: Str?) -> Int? {
   }
 }
 
-pub proof fn has_one_spelling(number: Int) {
-  claim every value: Text? { (number_of(value) == number) == (value == spell(number)) }
-}
-
+// A number has just one spelling.
 pub proof fn numbers_are_spelled() {
   claim every value: Text? {
     if number_of(value) is some(number) { value == spell(number) }

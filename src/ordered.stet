@@ -102,9 +102,6 @@ pub fn OrderedSet.list(self) -> List<K> {
       keys.has(key) == any done in 0..at { @blocks[done].has(key) }
     }
 
-    invariant is_rising(keys)
-    invariant keys.size == 0 or (at > 0 and keys[keys.size - 1] == last_of(@blocks[at - 1]))
-
     keys.extend(block)
   }
 

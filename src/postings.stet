@@ -259,18 +259,7 @@ fn Column.refile(edit self, row: Size, changed: [Range], options: Ranged) {
     }
   }
 
-  for at, next in changed {
-    invariant every other: Size {
-      every range: Range {
-        @ranges.has(other, range)
-          == if other == row and changed[..at].has(range) {
-            options.numbers.has_range(range)
-          } else {
-            (old @ranges).has(other, range)
-          }
-      }
-    }
-
+  for next in changed {
     if options.numbers.contains_range(next) {
       @ranges.add(row, next)
     } else {

@@ -178,11 +178,6 @@ fn pivots_near(number: Int, gap: Range) -> List<Int> {
 
   var pivots = List<Int>()
   for level in 0..64 {
-    invariant every pivot in pivots { gap.has(pivot) }
-    invariant every done in 0..level {
-      not gap.has(middle(number, done)) or pivots.has(middle(number, done))
-    }
-
     pivot = middle(number, level)
     if gap.has(pivot) { pivots.push(pivot) }
   }

@@ -38,7 +38,6 @@ pub fn RangeSet.outside(ranges: [Range]) -> RangeSet {
   var ends = OrderedSet<(Int, Int)>()
   ends.add(key_of(all_numbers))
   var numbers = RangeSet { ends }
-  prove numbers.has_range(all_numbers)
   numbers.remove_all(ranges)
   numbers
 }
@@ -80,7 +79,6 @@ pub fn RangeSet.bounds(self) -> Range? {
 
   first = try @run_from(Int.min_value())
   last = range_of(try @ends.last())
-  prove @has_range(last)
   Range { low: first.low, high: last.high }
 }
 
@@ -129,13 +127,7 @@ pub fn RangeSet.remove_all(edit self, cuts: [Range]) -> ignorable List<Range> {
   claim @is_same_except(result, old self)
 
   var changed = List<Range>()
-  for at, cut in cuts {
-    invariant every number: Int {
-      @has(number) == ((old self).has(number) and not is_in_any(number, cuts[..at]))
-    }
-
-    invariant @is_same_except(changed, old self)
-
+  for cut in cuts {
     if cut.low <= cut.high { @remove(cut, edit changed) }
   }
 
@@ -159,8 +151,6 @@ fn RangeSet.remove(edit self, cut: Range, edit changed: List<Range>) {
       @has(number) == ((old self).has(number) and not cut.low <= number < start)
     }
 
-    invariant @is_same_except(changed, old self)
-    invariant every range in old changed { changed.has(range) }
     decreases cut.high - start
 
     @replace_with_rest(hit, cut, edit changed)
@@ -195,6 +185,8 @@ fn RangeSet.replace_with_rest(edit self, hit: Range, cut: Range, edit changed: L
 
   @ends.remove(key_of(hit))
   changed.push(hit)
+
+  // The new ranges lie inside the one that went, so they touch no other.
   prove every range: Range {
     @has_range(range)
       == (((old self).has_range(range) and range != hit) or below == range or above == range)
@@ -224,9 +216,7 @@ fn RangeSet.range_reaching(self, start: Int) -> Range? {
     }
   }
 
-  first = range_of(try @ends.first_from((start, Int.min_value())))
-  prove @has_range(first)
-  first
+  range_of(try @ends.first_from((start, Int.min_value())))
 }
 
 // Whether the number is in one of the ranges that `list` returned. It's quicker than `contains`.

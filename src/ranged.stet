@@ -1,6 +1,6 @@
 // Sets of values that a range has touched.
 
-import ./number { has_one_spelling, number_of, numbers_are_spelled, spell, to_number }
+import ./number { number_of, numbers_are_spelled, spell, to_number }
 import ./other_text { OtherText }
 import ./range_set { Range, RangeSet, are_tidy, is_in_any }
 
@@ -125,7 +125,6 @@ internal fn Ranged.is_within(self, other: Ranged) -> Bool {
   claim result == every value: Text? { not @allows(value) or other.allows(value) }
 
   proof witnesses(self)
-  proof witnesses(other)
   @text.value.is_within(other.text.value) and @numbers.is_within(other.numbers)
 }
 
@@ -149,7 +148,6 @@ internal fn Ranged.has_only(self, listed: Set<Text>) -> Bool {
     decreases Int.max_value() - start
 
     run = @numbers.run_from(start) else return true
-    prove @allows(spell(run.low))
     if not listed.has(spell(run.low)) { return false }
     if run.low == Int.max_value() { return true }
     start = run.low + 1
@@ -162,7 +160,6 @@ internal fn Ranged.lacks_only(self, listed: Set<Text>) -> Bool {
     == every value: Text? { @allows(value) or (value is some(name) and listed.has(name)) }
 
   proof witnesses(self)
-  proof numbers_are_spelled()
   if not (@text.value is :none_of(named) and listed.has_all(named)) { return false }
 
   var start = Int.min_value()
@@ -213,12 +210,7 @@ fn part_numbers(values: Set<Text>) -> (List<Range>, Set<Text>) {
         == (values.has(done) and not _rest.has(done) and number_of(done) is not none)
     }
 
-    invariant every done: Text {
-      rest.has(done) == (values.has(done) and not _rest.has(done) and number_of(done) is none)
-    }
-
     if to_number(value) is some(number) {
-      proof has_one_spelling(number)
       points.push(Range { low: number, high: number })
     } else {
       rest.add(value)
