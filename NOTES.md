@@ -1,17 +1,20 @@
 # Notes
 
 ## Open questions
-None.
+1. **Should filling in bring back a value that a record has ruled out?** The ticket says that an open field "then has the condition's options". Taken literally, a jug that's "none of Crete" and is filled in with "Attica or Crete" would match Crete again, which breaks rule 3. So `fill_in` narrows, and the jug is left with just Attica.
+2. **What if an open field has ruled out all of the condition's options?** The ticket doesn't say. By rule 4, filling that jug in with "exactly Crete" is refused, and no record changes. The alternative is to skip the jug and fill in the rest, but then nothing would tell you that it contradicts the condition and is still open.
 
 ## Rules that must always hold
 1. A match is certain exactly when every possibility satisfies my query, and possible when only some do. No match is missed or listed twice.
 2. A possible match lists exactly the fields that I'd have to settle to decide it.
-3. Narrowing a record never undoes a certain match or revives an excluded one.
+3. Narrowing a record, by evidence or by filling in, never undoes a certain match or revives an excluded one.
 4. A narrowing is refused exactly when it would leave a field with no options, and a refusal changes nothing.
 5. A narrowing drops just the options that my evidence rules out, and changing one record never changes another.
 6. A range gives the same matches, unsettled fields and refusals as listing every number in it would.
 7. A record that I read back, with or without ranges, can be added to a new index, and has the same options there.
 8. The lowest and highest numbers that I'm given are both options of the field, and no option lies beyond them.
+9. The ids that I get back from filling in are exactly those of the records whose options changed, once each.
+10. Filling in changes only the condition's field, and only in records where it was open.
 
 ## Other rules that a user would notice
 - An unknown field may hold any text, not only numbers, and including a value that nobody has named yet. No list or range of acceptable values makes it a certain match, and ruling values out never leaves it empty.
@@ -26,3 +29,6 @@ None.
 - If several fields would be left empty, the refusal names the one that the conditions mention first.
 - If the id is taken (for `add`) or missing (for `narrow`), the refusal says that, even if a field would be left empty too.
 - The values in a set that `options` or `get` returns are in no particular order.
+- If filling in would leave several records with no options, the refusal names the one with the lowest id.
+- Filling in an empty list or a backward range is refused if some record has the field open. Otherwise it returns no ids.
+- An open field that loses no option to filling in isn't touched, so it reads back in the same form even if the condition was a range.
