@@ -325,6 +325,16 @@ pub fn Index.narrow(edit self, id: Str, evidence: [Condition]) fails NoSuchRecor
     fail NoOptionsLeft { id, field }
   }
 
+  @narrow_at(position, limits)
+}
+
+// Narrows the record at this position, once the limits are known to leave it some options.
+fn Index.narrow_at(edit self, position: Size, limits: Description) {
+  proved require position < @records.size
+  proved require every field, values in limits.fields {
+    @records.value_at(position).get(field).meets(values)
+  }
+
   row = @rows.at(position)
   @postings.narrow(row, edit @records.value_at(position), limits)
   proof others_stay_filed(old self, @postings, row)
