@@ -343,6 +343,38 @@ fn Index.narrow_at(edit self, position: Size, limits: Description) {
   }
 }
 
+// Narrows every record in which the fact's field is still open, which means that it may hold a
+// value that nobody has named. It returns the ids of those that lost an option, in ascending order.
+// If one would have no options left, it refuses, and changes none of them.
+pub fn Index.fill_in(edit self, fact: Condition) -> ignorable List<Text> fails NoOptionsLeft {
+  positions = @positions_to_fill(fact)
+  limits = Description.of([fact])
+  for position in positions { @narrow_at(position, limits) }
+
+  var ids: List<Text> = positions.map(position => @records.key_at(position))
+  ids.sort()
+  ids
+}
+
+// Finds the records whose field is open, and has an option that the fact rules out. Of those that
+// would lose every option, it blames the one with the lowest id.
+fn Index.positions_to_fill(self, fact: Condition) -> List<Size> fails NoOptionsLeft {
+  var query = Query([fact]), positions = List<Size>(), blamed: Str? = none
+  for position in 0..@records.size {
+    id = @records.key_at(position)
+    record = @records.value_at(position)
+    if not record.is_open(fact.field) { continue }
+    match query.judge(record) {
+      :certain => {}
+      :possible(_) => positions.push(position)
+      :excluded => blamed = min(id, blamed else id)
+    }
+  }
+
+  if blamed is some(id) { fail NoOptionsLeft { id, field: fact.field } }
+  positions
+}
+
 // Removes a record, and returns whether there was one. To withdraw evidence, remove the record and
 // add it again.
 pub fn Index.remove(edit self, id: Str) -> ignorable Bool {

@@ -234,3 +234,8 @@ test "every id is listed and counted, even an empty one" (seed: u64) {
   index = shuffled_index(seed, [])
   expect index.ids() == awkward_ids and index.size() == awkward_ids.size
 }
+
+test "the ids that were filled in are sorted by all their bytes" (seed: u64) {
+  var index = shuffled_index(seed, [])
+  expect index.fill_in(exactly("region", "Attica")) == awkward_ids
+}

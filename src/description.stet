@@ -28,6 +28,10 @@ pub fn Description.of(conditions: [Condition]) -> Description {
 
 pub fn Description.get(self, field: Str) -> read Values { @fields.get(field) else anything }
 
+// Whether the field has no list or ranges of options, and so may hold a value that nobody has
+// named.
+pub fn Description.is_open(self, field: Str) -> Bool { not @get(field).is_finite() }
+
 // Returns a field's values, to be changed in place.
 pub fn Description.entry(edit self, field: Str) -> edit Values {
   @fields.get_or_insert(field, anything)

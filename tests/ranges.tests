@@ -4,18 +4,12 @@ import uncertain {
   Condition, Index, NoOptionsLeft, Range, Ranged, at_least, at_most, between, exactly, in_ranges,
   none_of, one_of, outside, unknown,
 }
+import ./helpers { found }
 
 const lowest = Int.min_value()
 const highest = Int.max_value()
 
 fn range(low: Int, high: Int) -> Range { Range { low, high } }
-
-// Lists the certain matches, and then each possible one with its unsettled fields in brackets.
-fn found(index: Index, query: [Condition]) -> Text {
-  matches = index.search(query)
-  possible = matches.possible.map(one => "{one.id} ({one.unsettled.join(", ")})")
-  (matches.certain + possible).join(", ")
-}
 
 fn ranged_options(index: Index, id: Str, field: Str) -> Ranged {
   some(:ranged(options)) = index.options(id, field) else panic("a range has touched the field")
