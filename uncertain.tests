@@ -191,6 +191,15 @@ test "the postings change no answer while hundreds of records come and go" {
   expect index.postings == Postings()
 }
 
+test "filling in files a record under its own row, after a removal has moved it" {
+  var index = museum()
+  index.remove("pot")
+  index.add("urn", [exactly("date", "-250")])
+  expect index.fill_in(each(exactly("date", "-500"), between("date", -700, -300)))
+    == ["cup", "helmet"]
+  expect index.postings == fresh_postings(index)
+}
+
 test "empty text is an id, a field and a value like any other" {
   var index = Index.new()
   index.add("", [exactly("", "")])

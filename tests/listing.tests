@@ -77,3 +77,27 @@ test "ranges and lists give the same matches, unsettled fields, refusals and bou
 
   expect ranged.size() > 100
 }
+
+// Returns the ids that were filled in, or the refusal.
+fn fill_in(edit index: Index, fact: Condition) -> Text {
+  ids = index.fill_in(fact) catch refusal { return "{refusal}" }
+  ids.join(", ")
+}
+
+// The indexes are small, since a large one would refuse nearly every short list.
+test "ranges and lists fill in the same records, with the same options" (seed: u64) {
+  var rng = random.new(seed), ranged = Index.new(), listed = Index.new()
+  for _ in 0..5 {
+    for _ in 0..4 {
+      id = "item {rng.below(20)}"
+      facts = random_twins(edit rng)
+      expect learn(edit ranged, id, facts.ranged) == learn(edit listed, id, facts.listed)
+    }
+
+    facts = random_twins(edit rng)
+    expect fill_in(edit ranged, facts.ranged[0]) == fill_in(edit listed, facts.listed[0])
+
+    query = random_twins(edit rng)
+    expect ranged.search(query.ranged) == listed.search(query.listed)
+  }
+}

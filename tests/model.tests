@@ -30,7 +30,7 @@ table Number | value: Int {
 
 // Longer lists nearly always contradict themselves.
 type Clauses = List<Clause> where it.size <= 3
-type Step = add(Id, Clauses) | narrow(Id, Clauses) | remove(Id)
+type Step = add(Id, Clauses) | narrow(Id, Clauses) | fill_in(Clause) | remove(Id)
 
 // `unnamed` is text that no clause names.
 type Held = named(Value) | unnamed | number(Int)
@@ -173,6 +173,26 @@ fn stand_in_for(number: Int) -> Int {
   if Number.all.any(n => n.value == number) { number } else { 50 * number.sign() }
 }
 
+fn fill_in_both(edit index: Index, edit model: Map<Id, List<Outcome>>, fact: Clause) {
+  field = field_of(fact)
+  condition = conditions([fact])[0]
+  var filled = copy model
+  for id, outcomes in model {
+    if options_of(field, outcomes).has(:unnamed) {
+      filled[id] = outcomes.filter(outcome => satisfies(outcome, [fact]))
+    }
+  }
+
+  if Id.all.first_where(id => filled.get(id) is some([])) is some(blamed) {
+    expect index.fill_in(condition) fails NoOptionsLeft(refusal)
+      and refusal == NoOptionsLeft { id: blamed.name, field: field.name }
+  } else {
+    changed = Id.all.filter(id => filled.get(id) != model.get(id))
+    expect index.fill_in(condition) == changed.map(id => "{id.name}")
+    model = filled
+  }
+}
+
 fn take_step(edit index: Index, edit model: Map<Id, List<Outcome>>, step: Step) {
   match step {
     :add(id, facts) => {
@@ -201,6 +221,7 @@ fn take_step(edit index: Index, edit model: Map<Id, List<Outcome>>, step: Step) 
         model[id] = left
       }
     }
+    :fill_in(fact) => fill_in_both(edit index, edit model, fact)
     :remove(id) => {
       expect index.remove(id.name) == (model.swap_remove(id) is not none)
     }
