@@ -261,3 +261,29 @@ test "a record with many values ruled out doesn't slow down a search by range" {
     for _ in 0..size { expect index.search(query).possible.size == 1 }
   })
 }
+
+test "filling in takes no more work than narrowing each record and sorting the ids" {
+  known = [each(unknown("date"), none_of("date", names(20)), outside("date", 1, 10))]
+  evidence = [
+    each(
+      exactly("date", "0"),
+      one_of("date", years(20)),
+      none_of("date", years(20)),
+      between("date", -700, -300),
+      outside("date", 5, 20),
+    ),
+  ]
+
+  var narrowed = Index.new(), ids = names(400), rng = random.new(1)
+  rng.shuffle(edit ids)
+  for id in ids { narrowed.add(id, known) }
+  var filled = copy narrowed
+
+  start = work_so_far()
+  for id in ids { narrowed.narrow(id, evidence) }
+  ids.sort()
+  narrowing = work_so_far() - start
+  expect filled.fill_in(evidence[0]) == ids
+  filling = work_so_far() - start - narrowing
+  expect filling <= narrowing
+}
