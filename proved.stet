@@ -36,6 +36,31 @@ pub fn search_around_narrowing(
   (before, index.search(query))
 }
 
+// Runs the same search before and after filling in a field, refused or not.
+pub fn search_around_filling_in(
+  edit index: Index,
+  query: [Condition],
+  fact: Condition,
+) -> (Matches, Matches) {
+  // A certain match is never undone.
+  claim every id in result.0.certain { result.1.certain.has(id) }
+
+  // An excluded record is never revived.
+  claim every id: Text { is_listed(result.0, id) or not is_listed(result.1, id) }
+
+  before = index.search(query)
+  _ = index.fill_in(fact) catch _ {}
+  prove is_narrower(index, old index)
+  prove every id: Text {
+    is_match(old index, id, query) or not is_match(index, id, query)
+  } by {
+    match_can_pass(old index, id, query)
+    match_can_pass(index, id, query)
+  }
+
+  (before, index.search(query))
+}
+
 // Searches an index in which one record's true values are `truth`, though the index may not know
 // them yet. A field that `truth` leaves out has a value that nobody has named.
 pub fn search_knowing_truth(

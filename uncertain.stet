@@ -335,6 +335,12 @@ fn Index.narrow_at(edit self, position: Size, limits: Description) {
     @records.value_at(position).get(field).meets(values)
   }
 
+  claim @has_same_ids(old self)
+  claim @records.value_at(position).is_common_part((old @records).value_at(position), limits)
+  claim every other in 0..@records.size {
+    other == position or identical(@records.value_at(other), (old @records).value_at(other))
+  }
+
   row = @rows.at(position)
   @postings.narrow(row, edit @records.value_at(position), limits)
   proof others_stay_filed(old self, @postings, row)
@@ -347,9 +353,55 @@ fn Index.narrow_at(edit self, position: Size, limits: Description) {
 // value that nobody has named. It returns the ids of those that lost an option, in ascending order.
 // If one would have no options left, it refuses, and changes none of them.
 pub fn Index.fill_in(edit self, fact: Condition) -> ignorable List<Text> fails NoOptionsLeft {
+  claim succeeds == every id: Text { not (old self).blocks(id, fact) }
+
+  // The record that's blamed would have no options, and none with a lower id would.
+  claim if fails NoOptionsLeft(refusal) { (old self).is_first_to_block(refusal, fact) }
+  claim if fails { identical(self, old self) }
+
+  // An open field loses just the options that the fact rules out.
+  claim if succeeds {
+    every id: Text {
+      every value: Text? {
+        if (old self).is_open(id, fact.field) {
+          @allows(id, fact.field, value)
+            == ((old self).allows(id, fact.field, value) and fact.values.allows(value))
+        }
+      }
+    }
+  }
+
+  // Nothing else changes.
+  claim every id: Text {
+    @has(id) == (old self).has(id) and every field: Text {
+      (field == fact.field and (old self).is_open(id, field))
+        or @has_same_options(id, field, old self)
+    }
+  }
+
+  // The ids are those of the records whose options changed.
+  claim if succeeds {
+    every id: Text {
+      result.has(id) == any field: Text { not @has_same_options(id, field, old self) }
+    }
+  }
+
+  claim if succeeds { result.all_distinct(id => id) and is_ascending(result) }
+
   positions = @positions_to_fill(fact)
   limits = Description.of([fact])
-  for position in positions { @narrow_at(position, limits) }
+  for at, position in positions {
+    invariant @has_same_ids(old self)
+    invariant every other in 0..@records.size {
+      if positions[..at].has(other) {
+        @records.value_at(other).is_common_part((old @records).value_at(other), limits)
+      } else {
+        identical(@records.value_at(other), (old @records).value_at(other))
+      }
+    }
+
+    @narrow_at(position, limits)
+  }
 
   var ids: List<Text> = positions.map(position => @records.key_at(position))
   ids.sort()
@@ -359,11 +411,35 @@ pub fn Index.fill_in(edit self, fact: Condition) -> ignorable List<Text> fails N
 // Finds the records whose field is open, and has an option that the fact rules out. Of those that
 // would lose every option, it blames the one with the lowest id.
 fn Index.positions_to_fill(self, fact: Condition) -> List<Size> fails NoOptionsLeft {
+  claim succeeds == every id: Text { not @blocks(id, fact) }
+  claim if fails NoOptionsLeft(refusal) { @is_first_to_block(refusal, fact) }
+  claim if succeeds { result.all_distinct(position => position) }
+  claim if succeeds {
+    every position: Size {
+      result.has(position)
+        == (position < @records.size and would_narrow(@records.value_at(position), fact))
+    }
+  }
+
   var query = Query([fact]), positions = List<Size>(), blamed: Str? = none
   for position in 0..@records.size {
+    invariant identical(query.conditions, [fact])
+    invariant positions.all_distinct(done => done)
+    invariant every done: Size {
+      positions.has(done) == (done < position and would_narrow(@records.value_at(done), fact))
+    }
+
+    invariant if blamed is some(lowest) { @blocks(lowest, fact) }
+    invariant every done in 0..position {
+      if would_empty(@records.value_at(done), fact) {
+        blamed is some(lowest) and lowest <= @records.key_at(done)
+      }
+    }
+
     id = @records.key_at(position)
     record = @records.value_at(position)
     if not record.is_open(fact.field) { continue }
+    proof one_field_decides(record, fact)
     match query.judge(record) {
       :certain => {}
       :possible(_) => positions.push(position)
@@ -492,6 +568,44 @@ pub spec fn Index.is_same_except(self, id: Text, before: Index) -> Bool {
   }
 }
 
+// Whether the record's field has the options that it had before.
+pub spec fn Index.has_same_options(self, id: Text, field: Text, before: Index) -> Bool {
+  every value: Text? { @allows(id, field, value) == before.allows(id, field, value) }
+}
+
+// Whether the record exists, and its field may hold a value that nobody has named.
+pub spec fn Index.is_open(self, id: Text, field: Text) -> Bool { @allows(id, field, none) }
+
+// Whether the record has the fact's field open, but has ruled out all that the fact allows.
+pub spec fn Index.blocks(self, id: Text, fact: Condition) -> Bool {
+  @records.get(id) is some(record) and would_empty(record, fact)
+}
+
+pub spec fn Index.is_first_to_block(self, refusal: NoOptionsLeft, fact: Condition) -> Bool {
+  refusal.field == fact.field
+    and @blocks(refusal.id, fact)
+    and every id: Text { not @blocks(id, fact) or refusal.id <= id }
+}
+
+spec fn would_empty(record: Description, fact: Condition) -> Bool {
+  record.get(fact.field).allows(none) and not record.get(fact.field).meets(fact.values)
+}
+
+// Whether the field is open, and the fact rules out some of its options but not all.
+spec fn would_narrow(record: Description, fact: Condition) -> Bool {
+  options = record.get(fact.field)
+  options.allows(none)
+    and options.meets(fact.values)
+    and any value: Text? { options.allows(value) and not fact.values.allows(value) }
+}
+
+// Whether each id is at the position that it had before.
+spec fn Index.has_same_ids(self, before: Index) -> Bool {
+  @records.size == before.records.size and every position in 0..@records.size {
+    @records.key_at(position) == before.records.key_at(position)
+  }
+}
+
 // Whether the record is in one of these rows.
 spec fn Index.is_among(self, id: Text, rows: [Size]) -> Bool {
   @records.position(id) is some(position) and rows.has(@rows.at(position))
@@ -523,6 +637,15 @@ proof fn skipped_is_excluded(postings: Postings, row: Size, record: Description,
       not record.can_pass(query.conditions, field) and record.can_fail(query.conditions, field)
     }
   }
+}
+
+// A query with one condition can only pass or fail on that condition's field.
+proof fn one_field_decides(record: Description, fact: Condition) {
+  require record.has_options() and record.get(fact.field).allows(none)
+
+  claim queries.is_excluded(record, [fact]) == would_empty(record, fact)
+  claim queries.is_certain(record, [fact])
+    != (would_narrow(record, fact) or would_empty(record, fact))
 }
 
 // No two records share a row, so a change to one row's entries leaves all the others right.

@@ -75,6 +75,13 @@ pub spec fn Description.means(self, conditions: [Condition]) -> Bool {
   }
 }
 
+// Whether each field has just the values that it has in both of these.
+pub spec fn Description.is_common_part(self, ours: Description, theirs: Description) -> Bool {
+  every field: Text {
+    @get(field).is_common_part(ours.get(field), theirs.get(field))
+  }
+}
+
 // Whether every field has at least one option, as a stored record's do.
 pub spec fn Description.has_options(self) -> Bool {
   every field: Text {
