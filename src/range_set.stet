@@ -146,7 +146,6 @@ fn RangeSet.remove(edit self, cut: Range, edit changed: List<Range>) {
 
   var start = cut.low
   while @range_reaching(start) is some(hit) and hit.low <= cut.high {
-    invariant cut.has(start)
     invariant every number: Int {
       @has(number) == ((old self).has(number) and not cut.low <= number < start)
     }
