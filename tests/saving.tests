@@ -51,3 +51,11 @@ test "saved ranges may be untidy, but a number among the other text is refused" 
 
 expect "{between("date", 1, 9).values}"
   == `ranged(ranges [Range { low: 1, high: 9 }] and other text one_of(Set {}))`
+
+const old_urn = `{"facts":[{"field":"date","values":{"ranged":{"ranges":[{"low":-9223372036854775808,"high":-701}],"other_text":{"one_of":[]}}}}]}`
+
+test "a saved record loads, unless it has a backward range" {
+  expect pot_with(json.decode<Saved>(old_urn).facts) == [at_most("date", -701)]
+  expect json.try_decode<Saved>(old_urn.replace("-9223372036854775808", "-400")) is none
+  expect Ranged.of([Range { low: -400, high: -701 }], :one_of(Set())) is none
+}
