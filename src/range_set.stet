@@ -24,8 +24,11 @@ pub type RangeSet { ends: OrderedSet<(Int, Int)> }
 
 RangeSet is Equal
 
-// The ranges may overlap, be empty and come in any order.
+// The ranges may overlap and come in any order. A backward one would be lost without a trace, so
+// whatever takes ranges from a caller has to refuse those first.
 pub fn RangeSet.of(ranges: [Range]) -> RangeSet {
+  proved require are_forward(ranges)
+
   claim every number: Int { result.has(number) == is_in_any(number, ranges) }
 
   RangeSet.outside(RangeSet.outside(ranges).list())
@@ -33,6 +36,8 @@ pub fn RangeSet.of(ranges: [Range]) -> RangeSet {
 
 // Returns the numbers that are in none of the ranges.
 pub fn RangeSet.outside(ranges: [Range]) -> RangeSet {
+  proved require are_forward(ranges)
+
   claim every number: Int { result.has(number) != is_in_any(number, ranges) }
 
   var ends = OrderedSet<(Int, Int)>()
@@ -53,7 +58,7 @@ pub fn RangeSet.list(self) -> List<Range> {
 
 // Returns the ranges of the numbers that aren't in the set.
 pub fn RangeSet.gaps(self) -> List<Range> {
-  claim are_gaps(result, self)
+  claim are_gaps(result, self) and are_forward(result)
 
   RangeSet.outside(@list()).list()
 }
@@ -120,6 +125,8 @@ pub fn RangeSet.is_within(self, other: RangeSet) -> Bool {
 
 // Takes out the numbers in these ranges, and returns each range that the set gained or lost.
 pub fn RangeSet.remove_all(edit self, cuts: [Range]) -> ignorable List<Range> {
+  proved require are_forward(cuts)
+
   claim every number: Int {
     @has(number) == ((old self).has(number) and not is_in_any(number, cuts))
   }
@@ -252,6 +259,11 @@ pub spec fn RangeSet.is_same_except(self, changed: [Range], before: RangeSet) ->
 
 pub spec fn is_in_any(number: Int, ranges: [Range]) -> Bool {
   any range in ranges { range.low <= number <= range.high }
+}
+
+// Whether no range has its low end above its high end.
+pub spec fn are_forward(ranges: [Range]) -> Bool {
+  every range in ranges { range.low <= range.high }
 }
 
 // Whether the gaps hold just the numbers that the set doesn't, and each is as wide as it can be.

@@ -2,7 +2,7 @@
 
 import ./number { number_of, numbers_are_spelled, spell, to_number }
 import ./other_text { OtherText }
-import ./range_set { Range, RangeSet, are_tidy, is_in_any }
+import ./range_set { Range, RangeSet, are_forward, are_tidy, is_in_any }
 
 // Keeps all of its numbers as ranges, even those that were listed. The box keeps it from making
 // fields that have no ranges any larger.
@@ -42,6 +42,8 @@ pub fn Ranged.of(ranges: [Range], take other_text: OtherText) -> Ranged? {
 
 // The numbers in any of these ranges, and nothing else.
 internal fn Ranged.inside(ranges: [Range]) -> Ranged {
+  proved require are_forward(ranges)
+
   claim every value: Text? { result.allows(value) == lies_in(value, ranges) }
 
   Ranged { numbers: RangeSet.of(ranges), text: Box.of(:one_of(Set())) }
@@ -49,6 +51,8 @@ internal fn Ranged.inside(ranges: [Range]) -> Ranged {
 
 // Every value but the numbers in these ranges.
 internal fn Ranged.outside(ranges: [Range]) -> Ranged {
+  proved require are_forward(ranges)
+
   claim every value: Text? { result.allows(value) != lies_in(value, ranges) }
 
   Ranged { numbers: RangeSet.outside(ranges), text: Box.of(:none_of(Set())) }
@@ -195,6 +199,7 @@ internal fn Ranged.restrict(edit self, other: Ranged) -> ignorable List<Range> {
 
 // Returns a range for each of the values that's a number, and the values that aren't.
 fn part_numbers(values: Set<Text>) -> (List<Range>, Set<Text>) {
+  claim are_forward(result.0)
   claim every value: Text {
     lies_in(value, result.0) == (values.has(value) and number_of(value) is not none)
   }

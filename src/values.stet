@@ -2,7 +2,7 @@
 
 import ./listed { keep_only, rule_out }
 import ./number { number_of, spell }
-import ./range_set { Range }
+import ./range_set { Range, are_forward }
 import ./ranged { Ranged, lies_in }
 
 // The listed values, every value but those, or a set that a range has touched. Intersecting two of
@@ -14,6 +14,8 @@ pub const anything: Values = :none_of(Set())
 
 // The numbers in any of these ranges, and nothing else.
 pub fn inside(ranges: [Range]) -> Values {
+  proved require are_forward(ranges)
+
   claim every value: Text? { result.allows(value) == lies_in(value, ranges) }
 
   :ranged(Ranged.inside(ranges))
@@ -21,6 +23,8 @@ pub fn inside(ranges: [Range]) -> Values {
 
 // Every value but the numbers in this range.
 pub fn outside(range: Range) -> Values {
+  proved require range.low <= range.high
+
   claim every value: Text? { result.allows(value) != lies_in(value, [range]) }
 
   // An empty range acts as an empty list does, and so doesn't change how a field reads back.
