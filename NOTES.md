@@ -15,13 +15,14 @@
 8. The lowest and highest numbers that I'm given are both options of the field, and no option lies beyond them.
 9. The ids that I get back from filling in are exactly those of the records whose options changed, once each.
 10. Filling in changes only the condition's field, and only in records where it was open.
+11. A range whose low end is above its high end is never accepted, and its refusal changes nothing.
 
 ## Other rules that a user would notice
 - An unknown field may hold any text, not only numbers, and including a value that nobody has named yet. No list or range of acceptable values makes it a certain match, and ruling values out never leaves it empty.
 - Fields and vocabularies aren't declared. A field that a record doesn't mention is unknown, even if no record mentions it. So a misspelled field in a query isn't refused, and shows up as an unsettled field of each match. Evidence about a misspelled field is accepted too, and leaves the intended field as it was.
 - A possible match lists every queried field that could still go either way. All of them have to turn out well for the match to become certain, though one that turns out badly is enough to exclude it.
 - A query with no conditions matches every record for certain. One that accepts no value for some field matches nothing, and isn't refused.
-- A range whose low end is above its high end acts as an empty list does. Among several ranges it adds nothing, and everything is outside it.
+- A backward range is refused as its condition is made, so that comes ahead of any other refusal. Loading one fails with the format's own error, which gives the range's place in the saved record, and `Ranged.of` returns none.
 - Once a range has touched a field, all of its numbers read back as ranges, even those that were listed, and even if only one is left.
 - Evidence may name values that the record has already lost, or never had. They stay ruled out.
 - Evidence that rules nothing out is accepted.
@@ -30,5 +31,5 @@
 - If the id is taken (for `add`) or missing (for `narrow`), the refusal says that, even if a field would be left empty too.
 - The values in a set that `options` or `get` returns are in no particular order.
 - If filling in would leave several records with no options, the refusal names the one with the lowest id.
-- Filling in an empty list or a backward range is refused if some record has the field open. Otherwise it returns no ids.
+- Filling in an empty list of values or ranges is refused if some record has the field open. Otherwise it returns no ids.
 - An open field that loses no option to filling in isn't touched, so it reads back in the same form even if the condition was a range.

@@ -178,6 +178,7 @@ pub fn convert_and_back(values: Ranged) -> Ranged? {
 // A range allows just what a list of its numbers does. The next two laws show that nothing else
 // about a condition matters.
 pub proof fn range_means_its_list(field: Text, low: Int, high: Int, numbers: List<Text>) {
+  require low <= high
   require every value: Text {
     numbers.has(value) == any number: Int { low <= number <= high and value == spell(number) }
   }

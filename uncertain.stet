@@ -29,7 +29,7 @@ pub type Ranged = ranged.Ranged
 // those.
 pub type OtherText = other_text.OtherText
 
-// The numbers from `low` to `high`, both included. If `low` is above `high`, there are none.
+// The numbers from `low` to `high`, both included. It's refused if `low` is above `high`.
 pub type Range = range_set.Range
 
 // Says that the value of `field` is in `values`.
@@ -73,10 +73,13 @@ pub fn unknown(field: Str) -> Condition {
 
 // The field holds a number from `low` to `high`, both included. A value is a number if it's written
 // just as an Int prints, so "-7" is one, and "+7" and "007" aren't.
-pub fn between(field: Str, low: Int, high: Int) -> Condition {
-  claim result.field == field
-  claim every value: Text? {
-    result.values.allows(value) == (number_of(value) is some(number) and low <= number <= high)
+pub fn between(field: Str, low: Int, high: Int) -> Condition fails BackwardRange {
+  claim succeeds == (low <= high)
+  claim if fails BackwardRange(refusal) { refusal == BackwardRange { field, low, high } }
+  claim if succeeds {
+    result.field == field and every value: Text? {
+      result.values.allows(value) == (number_of(value) is some(number) and low <= number <= high)
+    }
   }
 
   in_ranges(field, [Range { low, high }])
@@ -89,7 +92,7 @@ pub fn at_least(field: Str, low: Int) -> Condition {
     result.values.allows(value) == (number_of(value) is some(number) and number >= low)
   }
 
-  between(field, low, Int.max_value())
+  Condition { field, values: value_sets.inside([Range { low, high: Int.max_value() }]) }
 }
 
 // The field holds this number or a lower one.
@@ -99,29 +102,46 @@ pub fn at_most(field: Str, high: Int) -> Condition {
     result.values.allows(value) == (number_of(value) is some(number) and number <= high)
   }
 
-  between(field, Int.min_value(), high)
+  Condition { field, values: value_sets.inside([Range { low: Int.min_value(), high }]) }
 }
 
 // The field holds a number in one of these ranges, which may overlap and come in any order.
-pub fn in_ranges(field: Str, ranges: [Range]) -> Condition {
-  claim result.field == field
-  claim every value: Text? {
-    result.values.allows(value)
-      == (number_of(value) is some(number)
-        and any range in ranges { range.low <= number <= range.high })
+pub fn in_ranges(field: Str, ranges: [Range]) -> Condition fails BackwardRange {
+  claim succeeds == every range in ranges { range.low <= range.high }
+  claim if fails BackwardRange(refusal) {
+    refusal.field == field
+      and ranges.first_where(range => range.low > range.high)
+        == Range { low: refusal.low, high: refusal.high }
+  }
+
+  claim if succeeds {
+    result.field == field and every value: Text? {
+      result.values.allows(value)
+        == (number_of(value) is some(number)
+          and any range in ranges { range.low <= number <= range.high })
+    }
+  }
+
+  if ranges.first_where(range => range.is_backward()) is some(Range { low, high }) {
+    fail BackwardRange { field, low, high }
   }
 
   Condition { field, values: value_sets.inside(ranges) }
 }
 
 // The field holds anything but a number from `low` to `high`, so it may hold other text.
-pub fn outside(field: Str, low: Int, high: Int) -> Condition {
-  claim result.field == field
-  claim every value: Text? {
-    result.values.allows(value) != (number_of(value) is some(number) and low <= number <= high)
+pub fn outside(field: Str, low: Int, high: Int) -> Condition fails BackwardRange {
+  claim succeeds == (low <= high)
+  claim if fails BackwardRange(refusal) { refusal == BackwardRange { field, low, high } }
+  claim if succeeds {
+    result.field == field and every value: Text? {
+      result.values.allows(value) != (number_of(value) is some(number) and low <= number <= high)
+    }
   }
 
-  Condition { field, values: value_sets.outside(Range { low, high }) }
+  range = Range { low, high }
+  if range.is_backward() { fail BackwardRange { field, low, high } }
+  Condition { field, values: value_sets.outside(range) }
 }
 
 // What a search found. Both lists are in ascending order of id.
@@ -131,9 +151,18 @@ pub data Matches { certain: List<Text>, possible: List<PossibleMatch> }
 // order.
 pub data PossibleMatch { id: Text, unsettled: List<Text> }
 
+// A range's low end is above its high end, as when years BC are swapped.
+pub data BackwardRange { field: Text, low: Int, high: Int }
+
 pub data DuplicateId { id: Text }
 pub data NoSuchRecord { id: Text }
 pub data NoOptionsLeft { id: Text, field: Text }
+
+BackwardRange is Shown {
+  fn text(self) -> LogLine {
+    "field {@field} has a backward range, from {@low} down to {@high}"
+  }
+}
 
 DuplicateId is Shown {
   fn text(self) -> LogLine { "there's already a record {@id}" }

@@ -2,10 +2,12 @@
 
 import ./ordered { OrderedSet }
 
-// The numbers from `low` to `high`, both included. If `low` is above `high`, there are none.
+// The numbers from `low` to `high`, both included.
 pub data Range { low: Int, high: Int }
 
 pub fn Range.has(self, number: Int) -> Bool { @low <= number <= @high }
+
+pub fn Range.is_backward(self) -> Bool { @low > @high }
 
 pub const all_numbers = Range { low: Int.min_value(), high: Int.max_value() }
 
@@ -134,10 +136,7 @@ pub fn RangeSet.remove_all(edit self, cuts: [Range]) -> ignorable List<Range> {
   claim @is_same_except(result, old self)
 
   var changed = List<Range>()
-  for cut in cuts {
-    if cut.low <= cut.high { @remove(cut, edit changed) }
-  }
-
+  for cut in cuts { @remove(cut, edit changed) }
   changed
 }
 

@@ -21,7 +21,7 @@ type Point = Int where 0 <= it < 12
 type Ends = List<(Point, Point)> where it.size <= 4
 
 fn ranges_with(ends: Ends) -> List<Range> {
-  ends.map(((low, high)) => Range { low: points[low], high: points[high] })
+  ends.map(((one, other)) => range(points[min(one, other)], points[max(one, other)]))
 }
 
 fn members(numbers: RangeSet) -> List<Int> { tried.filter(number => numbers.contains(number)) }
@@ -45,7 +45,7 @@ test "a set agrees with trying each number" (our_ends: Ends, their_ends: Ends) {
 fn range(low: Int, high: Int) -> Range { Range { low, high } }
 
 test "ranges are put in order, and joined where they overlap or touch" {
-  numbers = RangeSet.of([range(8, 9), range(6, 5), range(3, 4), range(0, 2), range(1, 1)])
+  numbers = RangeSet.of([range(8, 9), range(3, 4), range(0, 2), range(1, 1)])
   expect numbers.list() == [range(0, 4), range(8, 9)]
   expect numbers.gaps() == [range(Int.min_value(), -1), range(5, 7), range(10, Int.max_value())]
 }

@@ -10,7 +10,10 @@ pub type Ranged { internal readonly numbers: RangeSet, text: Box<OtherText> }
   claim @text.value.names_no_number()
 
 // How a Ranged is saved in JSON or any other format.
-pub data Parts { ranges: List<Range>, other_text: OtherText }
+pub data Parts { ranges: List<ForwardRange>, other_text: OtherText }
+
+// With this, a reader's error says which range is at fault.
+pub type ForwardRange = Range where it.low <= it.high, "can't have its low end above its high end"
 
 Ranged is Equal
 
@@ -21,14 +24,17 @@ pub Ranged is Shown {
 pub Ranged is StandIn {
   rejection = "must have no number among its other text"
 
-  fn stand_in(self) -> Parts { Parts { ranges: @ranges(), other_text: @other_text() } }
+  fn stand_in(self) -> Parts {
+    Parts { ranges: @ranges().map(range => ForwardRange(range)), other_text: @other_text() }
+  }
+
   fn from_stand_in(take parts: Parts) -> Ranged? { Ranged.of(parts.ranges, parts.other_text) }
 }
 
 // Rebuilds a set from its `ranges()` and `other_text()`. It's none if the text names a number,
-// since the ranges might say otherwise of it.
+// since the ranges might say otherwise of it, or if a range is backward.
 pub fn Ranged.of(ranges: [Range], take other_text: OtherText) -> Ranged? {
-  claim (result is not none) == other_text.names_no_number()
+  claim (result is not none) == (other_text.names_no_number() and are_forward(ranges))
   claim if result is some(built) {
     every value: Text? {
       built.allows(value)
@@ -36,6 +42,7 @@ pub fn Ranged.of(ranges: [Range], take other_text: OtherText) -> Ranged? {
     }
   }
 
+  if ranges.any(range => range.is_backward()) { return none }
   if other_text.named().any(value => to_number(value) is not none) { return none }
   Ranged { numbers: RangeSet.of(ranges), text: Box.of(other_text) }
 }

@@ -27,8 +27,7 @@ pub fn outside(range: Range) -> Values {
 
   claim every value: Text? { result.allows(value) != lies_in(value, [range]) }
 
-  // An empty range acts as an empty list does, and so doesn't change how a field reads back.
-  if range.low > range.high { anything } else { :ranged(Ranged.outside([range])) }
+  :ranged(Ranged.outside([range]))
 }
 
 // The meaning of a set, which all the claims build on. There are always more values than the ones

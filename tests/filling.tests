@@ -1,8 +1,8 @@
 // Examples of filling in a field, as a user of the package sees them.
 
 import uncertain {
-  Index, NoOptionsLeft, Range, at_least, at_most, between, exactly, none_of, one_of, outside,
-  unknown,
+  Index, NoOptionsLeft, Range, at_least, at_most, between, exactly, in_ranges, none_of, one_of,
+  outside, unknown,
 }
 import ./helpers { found }
 
@@ -106,7 +106,7 @@ test "if a record would have no options left, none is filled in, and the lowest 
 }
 
 test "a condition that allows nothing is refused only if the field is open somewhere" {
-  nothing = each(one_of("date", []), between("date", -300, -700))
+  nothing = each(one_of("date", []), in_ranges("date", []))
   var index = Index.new()
   index.add("coin", [exactly("date", "-250")])
   expect index.fill_in(nothing) == []

@@ -8,17 +8,15 @@ data Twins { ranged: List<Condition> = [], listed: List<Condition> = [] }
 
 fn random_range(edit rng: random.Rng) -> Range {
   low = rng.below(80) - 40
-  Range { low, high: low + rng.below(1 << rng.below(7)) - 1 }
+  Range { low, high: low + rng.below(1 << rng.below(7)) }
 }
 
 fn numbers_in(ranges: [Range]) -> List<Text> {
-  ranges.flat_map(
-    range => List.filled_by(max(range.high - range.low + 1, 0), n => "{range.low + n}")
-  )
+  ranges.flat_map(range => List.filled_by(range.high - range.low + 1, n => "{range.low + n}"))
 }
 
 fn random_values(edit rng: random.Rng) -> List<Text> {
-  numbers_in([random_range(edit rng)])
+  numbers_in([random_range(edit rng)])[1..]
     + ["07", "-0", "unclear"].filter(_ => rng.below(4) == 0).map(text => "{text}")
 }
 
@@ -26,13 +24,14 @@ fn random_twins(edit rng: random.Rng) -> Twins {
   var twins = Twins {}
   for _ in 0..1 + rng.below(2) {
     field = "field {rng.below(2)}"
-    ranges = List.filled_by(3, _ => random_range(edit rng))
+    ranges = List.filled_by(4, _ => random_range(edit rng))
+    some_ranges = ranges[..rng.below(ranges.size)]
     values = random_values(edit rng)
     Range { low, high } = ranges[0]
     (ranged, listed) = match rng.below(5) {
       0 => (between(field, low, high), one_of(field, numbers_in(ranges[..1])))
       1 => (outside(field, low, high), none_of(field, numbers_in(ranges[..1])))
-      2 => (in_ranges(field, ranges), one_of(field, numbers_in(ranges)))
+      2 => (in_ranges(field, some_ranges), one_of(field, numbers_in(some_ranges)))
       3 => (one_of(field, values), one_of(field, values))
       else => (none_of(field, values), none_of(field, values))
     }

@@ -2,7 +2,8 @@
 // ways that it could turn out, and a query is tried on each of them.
 
 import uncertain {
-  Condition, DuplicateId, Index, Matches, NoOptionsLeft, NoSuchRecord, PossibleMatch, Range,
+  BackwardRange, Condition, DuplicateId, Index, Matches, NoOptionsLeft, NoSuchRecord, PossibleMatch,
+  Range,
 }
 
 type Id = cup | pot | urn
@@ -193,9 +194,48 @@ fn fill_in_both(edit index: Index, edit model: Map<Id, List<Outcome>>, fact: Cla
   }
 }
 
+// Returns the refusal for the first range whose low end is above its high end.
+fn first_backward(clauses: [Clause]) -> BackwardRange? {
+  ranges = clauses.flat_map(ranges_in)
+  (low, high) = try ranges.first_where(((low, high)) => low.value > high.value)
+  BackwardRange { field: "age", low: low.value, high: high.value }
+}
+
+fn ranges_in(clause: Clause) -> List<(Number, Number)> {
+  match clause {
+    :aged(:between(low, high)) | :aged(:outside(low, high)) => [(low, high)]
+    :aged(:in_ranges(ranges)) => ranges
+    else => []
+  }
+}
+
+// Checks that any backward range is refused, and returns the clauses as the user would mend them.
+fn mended(clauses: [Clause]) -> List<Clause> {
+  if first_backward(clauses) is some(expected) {
+    expect conditions(clauses) fails BackwardRange(refusal) and refusal == expected
+  }
+
+  clauses.map(clause => match clause {
+    :aged(:between(start, end)) => :aged(:between(lower(start, end), higher(start, end)))
+    :aged(:outside(start, end)) => :aged(:outside(lower(start, end), higher(start, end)))
+    :aged(:in_ranges(ranges)) =>
+      :aged(:in_ranges(ranges.map(((start, end)) => (lower(start, end), higher(start, end)))))
+    else => clause
+  })
+}
+
+fn lower(start: Number, end: Number) -> Number {
+  if start.value < end.value { start } else { end }
+}
+
+fn higher(start: Number, end: Number) -> Number {
+  if start.value < end.value { end } else { start }
+}
+
 fn take_step(edit index: Index, edit model: Map<Id, List<Outcome>>, step: Step) {
   match step {
-    :add(id, facts) => {
+    :add(id, given) => {
+      facts = mended(given)
       left = all_outcomes().filter(outcome => satisfies(outcome, facts))
       if model.has(id) {
         expect index.add(id.name, conditions(facts)) fails DuplicateId { .. }
@@ -208,7 +248,8 @@ fn take_step(edit index: Index, edit model: Map<Id, List<Outcome>>, step: Step) 
         model[id] = left
       }
     }
-    :narrow(id, evidence) => {
+    :narrow(id, given) => {
+      evidence = mended(given)
       left = (model.get(id) else []).filter(outcome => satisfies(outcome, evidence))
       if not model.has(id) {
         expect index.narrow(id.name, conditions(evidence)) fails NoSuchRecord { .. }
@@ -221,14 +262,15 @@ fn take_step(edit index: Index, edit model: Map<Id, List<Outcome>>, step: Step) 
         model[id] = left
       }
     }
-    :fill_in(fact) => fill_in_both(edit index, edit model, fact)
+    :fill_in(fact) => fill_in_both(edit index, edit model, mended([fact])[0])
     :remove(id) => {
       expect index.remove(id.name) == (model.swap_remove(id) is not none)
     }
   }
 }
 
-test "searches agree with trying every outcome" (steps: List<Step>, queries: [Clauses; 3]) {
+test "searches agree with trying every outcome" (steps: List<Step>, asked: [Clauses; 3]) {
+  queries = asked.map(query => mended(query))
   var index = Index.new(), model = Map<Id, List<Outcome>>()
   for step in steps {
     take_step(edit index, edit model, step)

@@ -111,23 +111,6 @@ test "an unknown field may still hold other text once a range is ruled out" {
   expect index.bounds("lamp", "date") is none
 }
 
-test "a backward range acts as an empty list" {
-  var index = Index.new()
-  expect index.add("bowl", [between("date", 10, 5)]) fails NoOptionsLeft {
-    id: "bowl",
-    field: "date",
-  }
-
-  expect index.size() == 0
-
-  index.add("cup", [between("date", 1, 20), exactly("handles", "2")])
-  expect found(index, [between("date", 10, 5)]) == ""
-  expect found(index, [outside("date", 10, 5)]) == "cup"
-
-  index.narrow("cup", [outside("handles", 10, 5)])
-  expect index.options("cup", "handles") == :one_of(Set.of(["2"]))
-}
-
 test "a range reaches as far as the highest number" {
   var index = Index.new()
   index.add("hoard", [at_least("count", 0)])

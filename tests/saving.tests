@@ -43,7 +43,7 @@ expect json.encode(Saved { facts: pot_with([exactly("date", "-500")]) }) == save
 expect json.encode(Saved { facts: pot_with([between("date", 1, 9)]) }) == saved_range
 
 test "saved ranges may be untidy, but a number among the other text is refused" {
-  untidy = saved_range.replace(`{"low":1,`, `{"low":5,"high":4},{"low":3,"high":4},{"low":1,`)
+  untidy = saved_range.replace(`{"low":1,`, `{"low":5,"high":5},{"low":3,"high":4},{"low":1,`)
   expect json.decode<Saved>(untidy).facts == [between("date", 1, 9)]
   expect json.try_decode<Saved>(saved_range.replace("[]", `["5"]`)) is none
   expect Ranged.of([Range { low: 1, high: 9 }], :none_of(Set.of(["5"]))) is none
@@ -56,6 +56,7 @@ const old_urn = `{"facts":[{"field":"date","values":{"ranged":{"ranges":[{"low":
 
 test "a saved record loads, unless it has a backward range" {
   expect pot_with(json.decode<Saved>(old_urn).facts) == [at_most("date", -701)]
-  expect json.try_decode<Saved>(old_urn.replace("-9223372036854775808", "-400")) is none
+  expect json.decode<Saved>(old_urn.replace("-9223372036854775808", "-400")) fails json.Error(e)
+    and "{e}" == `"facts[0].values.ranged.ranges[0]": can't have its low end above its high end`
   expect Ranged.of([Range { low: -400, high: -701 }], :one_of(Set())) is none
 }
