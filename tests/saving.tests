@@ -2,7 +2,7 @@
 
 import json { Json }
 import uncertain {
-  Condition, Index, Range, Ranged, at_most, between, exactly, none_of, one_of, outside,
+  Condition, Index, Range, Ranged, at_least, at_most, between, exactly, none_of, one_of, outside,
 }
 
 data Saved is Json { facts: List<Condition> }
@@ -59,4 +59,44 @@ test "a saved record loads, unless it has a backward range" {
   expect json.decode<Saved>(old_urn.replace("-9223372036854775808", "-400")) fails json.Error(e)
     and "{e}" == `"facts[0].values.ranged.ranges[0]": can't have its low end above its high end`
   expect Ranged.of([Range { low: -400, high: -701 }], :one_of(Set())) is none
+}
+
+// Rounds each number outside quotes to a float, as a browser's JSON.parse and JSON.stringify do.
+fn through_floats(saved: Str) -> Text {
+  var rewritten = "", number = "", is_quoted = false
+  for c in saved.chars {
+    if not is_quoted and (c == '-' or c.is_digit()) {
+      number.push_char(c)
+      continue
+    }
+
+    if number.to_float() is some(rounded) { rewritten.add("{rounded}") }
+    number.clear()
+    if c == '"' { is_quoted = not is_quoted }
+    rewritten.push_char(c)
+  }
+
+  rewritten
+}
+
+expect through_floats(`[-7,9007199254740993,"9007199254740993"]`)
+  == `[-7,9007199254740992,"9007199254740993"]`
+
+test "open-ended and large ranges survive a tool that reads numbers as floats" {
+  fact = each(
+    at_most("date", -701),
+    at_least("count", 3),
+    outside("date", 1, 10),
+    between("serial", 9007199254740993, 9007199254740995),
+  )
+
+  saved = json.encode(Saved { facts: pot_with([fact]) })
+  var index = Index.new()
+  index.add("find", json.decode<Saved>(through_floats(saved)).facts)
+  expect index.get("find") == [fact]
+  if fact == at_most("date", -701) {
+    expect index.bounds("find", "date") == Range { low: -9223372036854775808, high: -701 }
+  } else if fact.field == "serial" {
+    expect index.bounds("find", "serial") == Range { low: 9007199254740993, high: 9007199254740995 }
+  }
 }
