@@ -2,7 +2,8 @@
 
 import json { Json }
 import uncertain {
-  Condition, Index, Range, Ranged, at_least, at_most, between, exactly, none_of, one_of, outside,
+  Condition, Index, OtherText, Range, Ranged, at_least, at_most, between, exactly, in_ranges,
+  none_of, one_of, outside,
 }
 
 data Saved is Json { facts: List<Condition> }
@@ -98,5 +99,29 @@ test "open-ended and large ranges survive a tool that reads numbers as floats" {
     expect index.bounds("find", "date") == Range { low: -9223372036854775808, high: -701 }
   } else if fact.field == "serial" {
     expect index.bounds("find", "serial") == Range { low: 9007199254740993, high: 9007199254740995 }
+  }
+}
+
+// How a caller might save a field that it has taken apart.
+data SavedParts is Json { ranges: List<Range>, other_text: OtherText }
+
+test "any record survives that trip, whole or in parts" (
+  ends: List<(Int, Int)>,
+  listed: List<Int>,
+) {
+  ranges = ends.map(((start, end)) => Range { low: min(start, end), high: max(start, end) })
+  values = listed.map(number => "{number}") + ["unclear"]
+  facts = pot_with(
+    [one_of("listed", values), none_of("ruled out", values)]
+      + [in_ranges("inside", ranges + [Range { low: 0, high: 0 }]), none_of("outside", values)]
+      + ranges.map(range => outside("outside", range.low, range.high))
+  )
+
+  expect json.decode<Saved>(through_floats(json.encode(Saved { facts }))).facts == facts
+  for fact in facts {
+    :ranged(options) = fact.values else continue
+    saved = json.encode(SavedParts { ranges: options.ranges(), other_text: options.other_text() })
+    parts = json.decode<SavedParts>(through_floats(saved))
+    expect Ranged.of(parts.ranges, parts.other_text) == options
   }
 }
