@@ -16,6 +16,7 @@
 9. The ids that I get back from filling in are exactly those of the records whose options changed, once each.
 10. Filling in changes only the condition's field, and only in records where it was open.
 11. A range whose low end is above its high end is never accepted, and its refusal changes nothing.
+12. A record that I save as JSON loads with the same options, even after a tool has read its numbers as floating point. Records that earlier versions saved still load.
 
 ## Other rules that a user would notice
 - An unknown field may hold any text, not only numbers, and including a value that nobody has named yet. No list or range of acceptable values makes it a certain match, and ruling values out never leaves it empty.
@@ -23,6 +24,7 @@
 - A possible match lists every queried field that could still go either way. All of them have to turn out well for the match to become certain, though one that turns out badly is enough to exclude it.
 - A query with no conditions matches every record for certain. One that accepts no value for some field matches nothing, and isn't refused.
 - A backward range is refused as its condition is made, so that comes ahead of any other refusal. Loading one fails with the format's own error, which gives the range's place in the saved record, and `Ranged.of` returns none.
+- Every `Range` has its ends in quotes in JSON, however small they are, and even if it came from `bounds` or `ranges()`.
 - Once a range has touched a field, all of its numbers read back as ranges, even those that were listed, and even if only one is left.
 - Evidence may name values that the record has already lost, or never had. They stay ruled out.
 - Evidence that rules nothing out is accepted.

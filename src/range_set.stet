@@ -1,9 +1,26 @@
 // Sets of numbers, kept as ranges so that their cost doesn't depend on how many numbers they hold.
 
+import format
+import json { Json, QuotedInt }
 import ./ordered { OrderedSet }
 
 // The numbers from `low` to `high`, both included.
 pub data Range { low: Int, high: Int }
+
+// JSON has the ends in quotes, since many tools round a bare number to a float. They're read with
+// or without quotes. A StandIn would change the other formats too, and saved bytes wouldn't load.
+data QuotedRange is Json { low: QuotedInt, high: QuotedInt }
+
+pub Range is Json {
+  fn put_to(self, edit out: json.Out, levels: format.Levels) {
+    QuotedRange { low: QuotedInt(@low), high: QuotedInt(@high) }.put_to(edit out, levels)
+  }
+
+  fn get_from<I: format.Reader of json.In>(edit input: I, levels: format.Levels) -> Range? {
+    quoted = try QuotedRange.get_from(edit input, levels)
+    Range { low: Int(quoted.low), high: Int(quoted.high) }
+  }
+}
 
 pub fn Range.has(self, number: Int) -> Bool { @low <= number <= @high }
 

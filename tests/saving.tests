@@ -1,12 +1,14 @@
 // Checks that a record can be written out as text, and rebuilt from that.
 
+import bytes { Bytes }
+import codec
 import json { Json }
 import uncertain {
   Condition, Index, OtherText, Range, Ranged, at_least, at_most, between, exactly, in_ranges,
   none_of, one_of, outside,
 }
 
-data Saved is Json { facts: List<Condition> }
+data Saved is Json, Bytes { facts: List<Condition> }
 
 fn pot_with(facts: [Condition]) -> List<Condition> {
   var index = Index.new()
@@ -38,13 +40,13 @@ test "a record comes back the same from its ranges and other text" {
 }
 
 const saved_list = `{"facts":[{"field":"date","values":{"one_of":["-500"]}}]}`
-const saved_range = `{"facts":[{"field":"date","values":{"ranged":{"ranges":[{"low":1,"high":9}],"other_text":{"one_of":[]}}}}]}`
+const saved_range = `{"facts":[{"field":"date","values":{"ranged":{"ranges":[{"low":"1","high":"9"}],"other_text":{"one_of":[]}}}}]}`
 
 expect json.encode(Saved { facts: pot_with([exactly("date", "-500")]) }) == saved_list
 expect json.encode(Saved { facts: pot_with([between("date", 1, 9)]) }) == saved_range
 
 test "saved ranges may be untidy, but a number among the other text is refused" {
-  untidy = saved_range.replace(`{"low":1,`, `{"low":5,"high":5},{"low":3,"high":4},{"low":1,`)
+  untidy = saved_range.replace(`{"low":`, `{"low":5,"high":5},{"low":3,"high":4},{"low":`)
   expect json.decode<Saved>(untidy).facts == [between("date", 1, 9)]
   expect json.try_decode<Saved>(saved_range.replace("[]", `["5"]`)) is none
   expect Ranged.of([Range { low: 1, high: 9 }], :none_of(Set.of(["5"]))) is none
@@ -53,6 +55,7 @@ test "saved ranges may be untidy, but a number among the other text is refused" 
 expect "{between("date", 1, 9).values}"
   == `ranged(ranges [Range { low: 1, high: 9 }] and other text one_of(Set {}))`
 
+// Ends used to be saved without quotes.
 const old_urn = `{"facts":[{"field":"date","values":{"ranged":{"ranges":[{"low":-9223372036854775808,"high":-701}],"other_text":{"one_of":[]}}}}]}`
 
 test "a saved record loads, unless it has a backward range" {
@@ -60,6 +63,14 @@ test "a saved record loads, unless it has a backward range" {
   expect json.decode<Saved>(old_urn.replace("-9223372036854775808", "-400")) fails json.Error(e)
     and "{e}" == `"facts[0].values.ranged.ranges[0]": can't have its low end above its high end`
   expect Ranged.of([Range { low: -400, high: -701 }], :one_of(Set())) is none
+}
+
+const old_bytes = "81ac8ca202e5057c784464617465c1ea9c82c5571468c14ca260a102d02520843fffffffffffffff7f39bc02416ec1ea9c82c5571468c161a560a202d02520843fffffffffffffff7f000b1fffffffffffffff7f"
+
+test "ranges are saved as bytes just as they used to be" {
+  saved = Saved { facts: [at_most("date", -701), outside("n", 1, 10)] }
+  expect codec.hex(bytes.encode(saved)) == old_bytes
+  expect bytes.try_decode<Saved>(bytes.encode(saved)) == saved
 }
 
 // Rounds each number outside quotes to a float, as a browser's JSON.parse and JSON.stringify do.
