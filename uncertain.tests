@@ -69,6 +69,22 @@ test "of several empty fields, a refusal blames the one that's mentioned first" 
   expect index.narrow("cup", conditions) fails NoOptionsLeft { id: "cup", field: "material" }
 }
 
+test "an unknown field isn't read back, but still has its place in a query or a refusal" {
+  var index = Index.new()
+  index.add("lamp", [unknown("region"), exactly("material", "clay"), unknown("date")])
+  expect index.get("lamp") == [exactly("material", "clay")]
+
+  query = [unknown("date"), exactly("region", "Attica"), between("date", 1, 9)]
+  expect index.search(query) == Matches {
+    certain: [],
+    possible: [PossibleMatch { id: "lamp", unsettled: ["date", "region"] }],
+  }
+
+  facts = [unknown("region"), one_of("material", []), one_of("region", [])]
+  expect index.add("bowl", facts) fails NoOptionsLeft { id: "bowl", field: "region" }
+  expect index.fill_in(exactly("region", "Attica")) == ["lamp"]
+}
+
 test "a wrong id is reported ahead of an empty field" {
   var index = museum()
   expect index.add("pot", [one_of("age", [])]) fails DuplicateId { id: "pot" }

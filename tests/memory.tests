@@ -1,7 +1,8 @@
-// Checks that a record gives back the memory of the options that it loses.
+// Checks that a record gives back the memory of the options that it loses, and takes none for
+// fields that may hold anything.
 
 import tasks
-import uncertain { Condition, Index, at_least, at_most, exactly, none_of, one_of, outside }
+import uncertain { Condition, Index, at_least, at_most, exactly, none_of, one_of, outside, unknown }
 
 const makers: List<Text> = List.filled_by(500, n => "maker {n}")
 
@@ -66,5 +67,15 @@ test "a field that a range has touched keeps no room for the text that it lost" 
   expect_to_fit((index, id) => {
     index.add(id, [outside("maker", 0, 9)])
     for evidence in path.chunks(1) { index.narrow(id, evidence) }
+  })
+}
+
+test "blank cells take no memory, as facts or as evidence" {
+  blanks = List.filled_by(100, n => unknown("column {n}"))
+  known = [exactly("maker", makers[0])]
+  expect_to_fit((index, id) => index.add(id, known + blanks))
+  expect_to_fit((index, id) => {
+    index.add(id, known)
+    index.narrow(id, blanks)
   })
 }
