@@ -183,6 +183,7 @@ pub type Index {
   postings: Postings,
 }
   claim every _, record in @records { record.has_options() }
+  claim every _, record in @records { record.has_no_blanks() }
   claim @rows.count == @records.size
   claim are_exact(@postings, @records, @rows)
 

@@ -1,7 +1,7 @@
 // A set of values for each field. It's the working form of records, evidence and queries alike.
 
 import ./condition { Condition, accepts, are_in_order, first_mention }
-import ./values { Values, anything }
+import ./values { Values, anything, is_anything }
 
 // The fields are in order of their first mention, and one that has no entry may hold anything.
 pub type Description { pub readonly fields: Map<Text, Values> }
@@ -87,6 +87,11 @@ pub spec fn Description.has_options(self) -> Bool {
   every field: Text {
     any value: Text? { @get(field).allows(value) }
   }
+}
+
+// Whether each field that has an entry rules something out, as a stored record's do.
+pub spec fn Description.has_no_blanks(self) -> Bool {
+  every _, values in @fields { not is_anything(values) }
 }
 
 // Whether the field has an option that the conditions accept.

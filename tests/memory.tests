@@ -2,7 +2,9 @@
 // fields that may hold anything.
 
 import tasks
-import uncertain { Condition, Index, at_least, at_most, exactly, none_of, one_of, outside, unknown }
+import uncertain {
+  Condition, Index, Range, Ranged, at_least, at_most, exactly, none_of, one_of, outside, unknown,
+}
 
 const makers: List<Text> = List.filled_by(500, n => "maker {n}")
 
@@ -70,12 +72,33 @@ test "a field that a range has touched keeps no room for the text that it lost" 
   })
 }
 
-test "blank cells take no memory, as facts or as evidence" {
-  blanks = List.filled_by(100, n => unknown("column {n}"))
+// The ways to say that a field may hold anything.
+type Blank = unknown | nothing_ruled_out | every_number_and_text
+
+fn blank(kind: Blank, field: Str) -> Condition {
+  match kind {
+    :unknown => unknown(field)
+    :nothing_ruled_out => none_of(field, [])
+    :every_number_and_text => {
+      numbers = [Range { low: Int.min_value(), high: Int.max_value() }]
+      Condition {
+        field,
+        values: :ranged(Ranged.of(numbers, :none_of(Set())) else panic("it's valid")),
+      }
+    }
+  }
+}
+
+test "blank cells take no memory, as facts, as evidence or when they're filled in" {
+  kind = each(Blank.all)
+  blanks = List.filled_by(100, n => blank(kind, "column {n}"))
   known = [exactly("maker", makers[0])]
   expect_to_fit((index, id) => index.add(id, known + blanks))
   expect_to_fit((index, id) => {
     index.add(id, known)
     index.narrow(id, blanks)
+    if index.size() == 200 {
+      for fact in blanks { index.fill_in(fact) }
+    }
   })
 }
