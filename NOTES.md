@@ -17,6 +17,7 @@
 10. Filling in changes only the condition's field, and only in records where it was open.
 11. A range whose low end is above its high end is never accepted, and its refusal changes nothing.
 12. A record that I save as JSON loads with the same options, even after a tool has read its numbers as floating point. Records that earlier versions saved still load.
+13. A field that may hold anything takes no more memory than one that I don't mention.
 
 ## Other rules that a user would notice
 - An unknown field may hold any text, not only numbers, and including a value that nobody has named yet. No list or range of acceptable values makes it a certain match, and ruling values out never leaves it empty.
@@ -25,13 +26,13 @@
 - A query with no conditions matches every record for certain. One that accepts no value for some field matches nothing, and isn't refused.
 - A backward range is refused as its condition is made, so that comes ahead of any other refusal. Loading one fails with the format's own error, which gives the range's place in the saved record, and `Ranged.of` returns none.
 - Every `Range` has its ends in quotes in JSON, however small they are, and even if it came from `bounds` or `ranges()`.
-- Once a range has touched a field, all of its numbers read back as ranges, even those that were listed, and even if only one is left.
+- Once a range has touched a field, all of its numbers read back as ranges, even those that were listed, and even if only one is left. Ranges that leave an unknown field free to hold anything don't count.
 - Evidence may name values that the record has already lost, or never had. They stay ruled out.
 - Evidence that rules nothing out is accepted.
 - Any text can be an id, a field or a value. An empty value is a value like any other, and doesn't mean unknown.
 - If several fields would be left empty, the refusal names the one that the conditions mention first.
 - If the id is taken (for `add`) or missing (for `narrow`), the refusal says that, even if a field would be left empty too.
-- The values in a set that `options` or `get` returns are in no particular order.
+- The values in a set that `options` or `get` returns are in no particular order, and nor are a record's fields.
 - If filling in would leave several records with no options, the refusal names the one with the lowest id.
 - Filling in an empty list of values or ranges is refused if some record has the field open. Otherwise it returns no ids.
 - An open field that loses no option to filling in isn't touched, so it reads back in the same form even if the condition was a range.

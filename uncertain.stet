@@ -264,8 +264,7 @@ pub fn Index.get(self, id: Str) -> List<Condition>? {
     known.all_distinct(fact => fact.field) and every fact in known { not is_anything(fact.values) }
   }
 
-  facts = (try @records.get(id)).fields.map((field, values) => Condition { field, values })
-  facts.filter(fact => not is_anything(fact.values))
+  (try @records.get(id)).fields.map((field, values) => Condition { field, values })
 }
 
 // Stores a new record. The fields that its facts don't mention are unknown.
@@ -300,9 +299,11 @@ pub fn Index.add(edit self, id: Str, facts: [Condition]) fails DuplicateId | NoO
 
   // Replacing the record could undo a certain match, so that takes a `remove` first.
   if @has(id) { fail DuplicateId { id } }
-  record = Description.of(facts)
+  var record = Description.of(facts)
   if Description.of([]).conflict_with(record) is some(field) { fail NoOptionsLeft { id, field } }
 
+  // This has to come after that check, since even an unknown field counts as a first mention.
+  record.drop_blanks()
   row = @rows.push()
   @postings.add(row, record)
   proof others_stay_filed(old self, @postings, row)

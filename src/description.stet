@@ -50,6 +50,20 @@ fn Description.restrict(edit self, field: Str, values: Values) {
   @entry(field).restrict(values)
 }
 
+// Drops the entries of the fields that may hold anything, and gives back their room.
+pub fn Description.drop_blanks(edit self) {
+  claim @has_no_blanks()
+  claim every field: Text {
+    every value: Text? {
+      @get(field).allows(value) == (old self).get(field).allows(value)
+    }
+  }
+
+  size_before = @fields.size
+  @fields.retain((_, values) => not is_anything(values))
+  if @fields.size < size_before { @fields.shrink_to_fit() }
+}
+
 // Returns the first of the other's fields in which the two have no value in common.
 pub fn Description.conflict_with(self, other: Description) -> Str? {
   claim if result is some(field) { not @get(field).meets(other.get(field)) }

@@ -7,7 +7,7 @@ import ./range_index { RangeIndex }
 import ./range_set { Range, is_in_tidy }
 import ./ranged { Ranged }
 import ./row_set { RowSet }
-import ./values { Values, anything }
+import ./values { Values, anything, is_anything }
 
 // `listed` has the rows whose options for this field are finite. They're in `holders` again under
 // each option that they name, and in `ranges` under each range. Other rows are always candidates,
@@ -84,8 +84,9 @@ fn Postings.file(edit self, row: Size, field: Str, options: Values) {
 
 // Drops the options that the limits rule out, from a row's record and from its entries.
 pub fn Postings.narrow(edit self, row: Size, edit record: Description, limits: Description) {
-  proved require @files_record(row, record)
+  proved require @files_record(row, record) and record.has_no_blanks()
 
+  claim record.has_no_blanks()
   claim every field: Text {
     every value: Text? {
       record.get(field).allows(value)
@@ -109,9 +110,10 @@ pub fn Postings.narrow(edit self, row: Size, edit record: Description, limits: D
       }
     }
 
-    invariant @files_record(row, record)
+    invariant @files_record(row, record) and record.has_no_blanks()
     invariant @is_same_except(row, old self)
 
+    if is_anything(limit) and not record.fields.has(name) { continue }
     @restrict(row, name, edit record.entry(name), limit)
   }
 }
