@@ -2,15 +2,11 @@
 // machine's speed doesn't matter.
 
 import random
-import runtime
 import uncertain {
   Condition, Index, Range, at_least, at_most, between, exactly, in_ranges, none_of, one_of, outside,
   unknown,
 }
-
-fn work_so_far() -> Int {
-  runtime.read(:test_steps) else panic("tests count their steps")
-}
+import ./helpers { work_so_far }
 
 // A job that's 8 times as large may take 12 times the work. A quadratic one would take up to 64.
 fn expect_linear<E>(job: fn(Size) fails E) fails E {
