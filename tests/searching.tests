@@ -1,6 +1,9 @@
 // Checks that a search which finds few records takes little work, however it's worded.
 
-import uncertain { Condition, Index, at_most, between, exactly, outside }
+import uncertain {
+  Condition, Index, Range, at_least, at_most, between, exactly, in_ranges, none_of, one_of, outside,
+  unknown,
+}
 import ./helpers { found, work_so_far }
 
 const catalog_size = 10_000
@@ -39,4 +42,73 @@ test "a broad range doesn't slow a search by inventory number" {
     expect work_to_search(index, [number, date]) <= 3 * alone
     expect work_to_search(index, [date, number]) <= 3 * alone
   }
+}
+
+// Each field is stored in another way: as text or as a number, shared by many records or by none,
+// and as a list or a range.
+fn varied_record(n: Int) -> List<Condition> {
+  is_early = n < catalog_size / 2
+  find(n) + [
+    exactly("serial", "{n}"),
+    exactly("weight", "{1000 * n}"),
+    between("depth", 10 * n, 10 * n + 5),
+    exactly("site", if n == 7 { "Pella" } else { "Olynthus" }),
+    exactly("region", if is_early or n == catalog_size / 2 { "Attica" } else { "Crete" }),
+    exactly("material", if is_early { "gold" } else { "clay" }),
+  ]
+}
+
+fn narrow_queries() -> List<List<Condition>> {
+  [
+    [exactly("inventory", "INV-7")],
+    [one_of("serial", ["7", "9000"])],
+    [between("weight", 6500, 7500)],
+    [exactly("depth", "72")],
+    [between("depth", 60, 90)],
+    [outside("depth", 90, 10 * catalog_size)],
+    [exactly("site", "Pella")],
+    [none_of("site", ["Olynthus"])],
+    [exactly("region", "Attica"), exactly("material", "clay")],
+    [at_most("depth", 5 * catalog_size), at_least("serial", catalog_size / 2)],
+  ]
+}
+
+fn short_conditions(field: Str) -> List<Condition> {
+  [
+    unknown(field),
+    exactly(field, "-450"),
+    one_of(field, ["7", "-500", "-600", "Olynthus", "Attica", "Crete"]),
+    none_of(field, ["8", "Pella"]),
+    between(field, -700, 1 << 40),
+    between(field, 0, catalog_size / 10),
+    at_least(field, -1000),
+    at_most(field, 1 << 40),
+    in_ranges(field, [Range { low: -700, high: 0 }, Range { low: 5, high: 1 << 40 }]),
+    outside(field, 100, 200),
+  ]
+}
+
+test "no short condition, in any place, makes a search that found few records much slower" {
+  set_time_limit(120s)
+  var index = Index.new(), slowed = List<Text>()
+  for n in 0..catalog_size { index.add("find {n}", varied_record(n)) }
+  additions = varied_record(0).flat_map(fact => short_conditions(fact.field))
+
+  for query in narrow_queries() {
+    matches = index.search(query)
+    expect 1 <= matches.certain.size + matches.possible.size <= 10
+    before = work_to_search(index, query)
+    for added in additions {
+      for place in 0..=query.size {
+        var longer = copy query
+        longer.insert(place, added)
+        after = work_to_search(index, longer)
+        if after > 4 * before {
+          slowed.push("{longer} takes {after} steps, up from {before}")
+        }
+      }
+    }
+  }
+
+  expect slowed.size == 0 and slowed == []
 }
