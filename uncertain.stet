@@ -508,10 +508,11 @@ pub fn Index.search(self, conditions: [Condition]) -> Matches {
   claim every found in result.possible { are_in_order(found.unsettled, conditions) }
 
   // Judging every record would give the same answers, so only this would notice.
-  claim Query.judge.calls.size <= @postings.candidates(Query(conditions).wanted, @rows.in_use).size
+  claim Query.judge.calls.size
+    <= @postings.candidates(Query(conditions).wanted, @rows.in_use).list().size
 
   var query = Query(conditions)
-  rows = @postings.candidates(query.wanted, @rows.in_use)
+  rows = @postings.candidates(query.wanted, @rows.in_use).list()
   var matches = Matches { certain: [], possible: [] }
   spec asked = query
   for at, row in rows {

@@ -50,6 +50,24 @@ fn Description.restrict(edit self, field: Str, values: Values) {
   @entry(field).restrict(values)
 }
 
+// Turns a ranged field back into a list, given one that has all of its values.
+pub fn Description.relist(edit self, field: Str, listed: Set<Text>) {
+  proved require every value: Text? {
+    not @get(field).allows(value) or (value is some(name) and listed.has(name))
+  }
+
+  claim @fields.keys() == (old @fields).keys()
+  claim every other: Text {
+    every value: Text? {
+      @get(other).allows(value) == (old self).get(other).allows(value)
+    }
+  }
+
+  if @get(field) is :ranged(ranged) {
+    @fields[field] = :one_of(listed.filter(value => ranged.has(value)))
+  }
+}
+
 // Drops the entries of the fields that may hold anything, and gives back their room.
 pub fn Description.drop_blanks(edit self) {
   claim @has_no_blanks()

@@ -1,6 +1,8 @@
 // A set that keeps its keys in ascending order. The `sorted` package isn't used, since its `put`
 // isn't proved free of panics, and this package promises to have none.
 
+import ./budget { Budget, OverBudget }
+
 // The keys are split into blocks, so that a change moves few of them.
 pub type OrderedSet<K: Ordered + Plain> { blocks: List<List<K>> }
   claim every block in @blocks { block.size > 0 and is_rising(block) }
@@ -73,9 +75,11 @@ pub fn OrderedSet.last(self) -> K? {
   last_of(try @blocks.last())
 }
 
-// Returns the keys from `low` to `high`, both included.
-pub fn OrderedSet.between(self, low: K, high: K) -> List<K> {
-  claim every key: K { result.has(key) == (@has(key) and low <= key <= high) }
+// Returns the keys from `low` to `high`, both included, and spends a step on each.
+pub fn OrderedSet.between(self, low: K, high: K, edit budget: Budget) -> List<K> fails OverBudget {
+  claim if succeeds {
+    every key: K { result.has(key) == (@has(key) and low <= key <= high) }
+  }
 
   var keys = List<K>()
   for at in @block_for(low)..@blocks.size {
@@ -85,7 +89,9 @@ pub fn OrderedSet.between(self, low: K, high: K) -> List<K> {
 
     block = @blocks[at]
     if block[0] > high { break }
-    keys.extend(part_between(block, low, high))
+    part = part_between(block, low, high)
+    budget.spend(part.size)
+    keys.extend(part)
   }
 
   keys

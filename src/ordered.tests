@@ -13,7 +13,12 @@ test "it behaves like a list of flags, while its blocks split and empty" {
       high = rng.below(flags.size)
       expect keys.list() == expected and keys.last() == expected.last()
       expect keys.first_from(key) == expected.first_where(n => n >= key)
-      expect keys.between(key, high) == expected.filter(n => key <= n <= high)
+
+      // It takes a step for each key that it returns, and no more.
+      inside = expected.filter(n => key <= n <= high)
+      var budget = Budget(inside.size)
+      expect keys.between(key, high, edit budget) == inside
+      expect budget.spend(1) fails OverBudget {}
     }
 
     expect keys.blocks.size > 3

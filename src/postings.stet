@@ -1,6 +1,7 @@
 // An inverted index from values to the rows that may hold them. It lets a search skip most of the
 // records that it would exclude, and leaves the others to be judged.
 
+import ./budget { Budget }
 import ./description { Description }
 import ./number { number_of, spell, to_number }
 import ./range_index { RangeIndex }
@@ -8,6 +9,9 @@ import ./range_set { Range, is_in_tidy }
 import ./ranged { Ranged }
 import ./row_set { RowSet }
 import ./values { Values, anything, is_anything }
+
+// A scan passes this many listed numbers in one step.
+const numbers_per_step = 16
 
 // `listed` has the rows whose options for this field are finite. They're in `holders` again under
 // each option that they name, and in `ranges` under each range. Other rows are always candidates,
@@ -154,29 +158,84 @@ pub fn Postings.remove(edit self, row: Size, record: Description) {
   }
 }
 
-// Returns those of the rows that might match.
-pub fn Postings.candidates(self, wanted: Description, rows: RowSet) -> List<Size> {
-  claim result.all_distinct(row => row)
+// Returns those of the rows that might match. Looking a field up can cost more than judging the
+// rows that the other fields leave, and nothing says in advance which is cheapest. So the fields
+// take turns, with twice the budget in each round, until each is done or no longer worth its cost.
+pub fn Postings.candidates(self, wanted: Description, rows: RowSet) -> RowSet {
+  claim result.is_within(rows)
   claim every row: Size {
-    result.has(row) == (rows.has(row) and not @excludes(row, wanted))
+    not rows.has(row) or result.has(row) or @excludes(row, wanted)
   }
 
-  var left = copy rows
-  for field, acceptable in wanted.fields {
-    invariant every row: Size { not left.has(row) or rows.has(row) }
+  claim every field, acceptable in wanted.fields { @is_done_with(field, acceptable, result) }
+
+  var left = copy rows, turn = 2 * rows.steps() + 1
+  var waiting = Set.of(wanted.fields.keys())
+  while not waiting.is_empty() {
+    invariant turn >= 1 and every field in waiting { wanted.fields.has(field) }
+    invariant left.is_within(rows)
     invariant every row: Size { not rows.has(row) or left.has(row) or @excludes(row, wanted) }
-    invariant every row: Size {
-      every done, values in wanted.fields {
-        _rest.has(done) or not (left.has(row) and @misses(row, done, values))
-      }
+    invariant every field, acceptable in wanted.fields {
+      waiting.has(field) or @is_done_with(field, acceptable, left)
     }
 
-    if acceptable is not :none_of(_) and @columns.get(field) is some(column) {
-      left.remove_all(column.rows_missing(acceptable))
+    decreases (Int.max_value() - turn, waiting.size)
+
+    for field, acceptable in wanted.fields {
+      invariant every name in waiting {
+        wanted.fields.has(name) and (_rest.has(name) or turn < Int.max_value())
+      }
+
+      invariant left.is_within(rows)
+      invariant every row: Size { not rows.has(row) or left.has(row) or @excludes(row, wanted) }
+      invariant every name, values in wanted.fields {
+        waiting.has(name) or @is_done_with(name, values, left)
+      }
+
+      if not waiting.has(field) { continue }
+
+      // The last field has nothing to wait for.
+      steps = if waiting.size == 1 { Int.max_value() } else { turn }
+      spec before = left
+      if @try_to_skip(field, acceptable, steps, edit left) { waiting.swap_remove(field) }
+      proof stays_done(self, before, left)
     }
+
+    turn = turn.saturating_mul(2)
   }
 
-  left.list()
+  left
+}
+
+// Takes out the rows that miss this field, if they can be found in so many steps. It returns false
+// if that's worth trying again with more.
+fn Postings.try_to_skip(
+  self,
+  field: Str,
+  acceptable: Values,
+  steps: Int,
+  edit rows: RowSet,
+) -> Bool {
+  claim rows.is_within(old rows)
+  claim every row: Size {
+    not (old rows).has(row) or rows.has(row) or @misses(row, field, acceptable)
+  }
+
+  claim if result { @is_done_with(field, acceptable, rows) } else { steps < Int.max_value() }
+
+  if acceptable is :none_of(_) { return true }
+  column = @columns.get(field) else return true
+  worth = column.steps_to_judge(rows)
+  missing = column.look_up(acceptable, min(steps, worth)) else return steps >= worth
+  rows.remove_all(missing)
+  true
+}
+
+// Estimates the work of judging these rows by this field. The weights were measured. Rows that lie
+// apart cost more, since their records miss the processor's cache, and so do long lists of options.
+fn Column.steps_to_judge(self, rows: RowSet) -> Int {
+  per_row = 8 + @holders.size / max(@listed.size(), 1)
+  rows.size().saturating_mul(per_row).saturating_add(24 * rows.steps())
 }
 
 fn Column.add(edit self, row: Size, options: Values) {
@@ -328,22 +387,36 @@ fn Column.remove_options(edit self, row: Size, options: Set<Text>) {
   }
 }
 
-// Returns the listed rows that have no acceptable option.
-fn Column.rows_missing(self, acceptable: Values) -> RowSet {
+// Returns the listed rows that have no acceptable option, or none if that takes too many steps.
+fn Column.look_up(self, acceptable: Values, steps: Int) -> RowSet? {
   proved require acceptable is not :none_of(_)
 
-  claim every row: Size { result.has(row) == @misses(row, acceptable) }
+  claim if result is some(missing) {
+    every row: Size { missing.has(row) == @misses(row, acceptable) }
+  }
 
+  var budget = Budget(steps)
+  @rows_missing(acceptable, edit budget) catch _ { none }
+}
+
+fn Column.rows_missing(self, acceptable: Values, edit budget: Budget) -> RowSet {
+  proved require acceptable is not :none_of(_)
+
+  claim if succeeds {
+    every row: Size { result.has(row) == @misses(row, acceptable) }
+  }
+
+  budget.spend(@listed.steps())
   var rows = if acceptable is :ranged(ranged) {
-    @rows_outside(ranged)
+    @rows_outside(ranged, edit budget)
   } else {
-    @rows_without(acceptable.named())
+    @rows_without(acceptable.named(), edit budget)
   }
 
   if @ranges.is_empty() { return rows }
 
   spec unnamed = rows
-  meeting = @ranges.rows_meeting(acceptable.to_ranged().numbers)
+  meeting = @ranges.rows_meeting(acceptable.to_ranged().numbers, edit budget)
   for at, row in meeting {
     invariant every other: Size {
       rows.has(other) == (unnamed.has(other) and not meeting[..at].has(other))
@@ -356,16 +429,19 @@ fn Column.rows_missing(self, acceptable: Values) -> RowSet {
 }
 
 // Returns the listed rows that name no acceptable value as an option.
-fn Column.rows_outside(self, acceptable: Ranged) -> RowSet {
-  claim every row: Size {
-    result.has(row)
-      == (@listed.has(row)
-        and every value: Text { not (@holds(row, value) and acceptable.allows(value)) })
+fn Column.rows_outside(self, acceptable: Ranged, edit budget: Budget) -> RowSet {
+  claim if succeeds {
+    every row: Size {
+      result.has(row)
+        == (@listed.has(row)
+          and every value: Text { not (@holds(row, value) and acceptable.allows(value)) })
+    }
   }
 
+  budget.spend(@numbers.size / numbers_per_step)
   ranges = acceptable.ranges()
   text = acceptable.other_text()
-  var rows = if text is :one_of(values) { @rows_without(values) } else { @listed }
+  var rows = if text is :one_of(values) { @rows_without(values, edit budget) } else { @listed }
   spec start = rows
   prove every row: Size {
     every at in 0..@holders.size {
@@ -392,16 +468,21 @@ fn Column.rows_outside(self, acceptable: Ranged) -> RowSet {
     prove key == number_of(@holders.key_at(at))
     prove acceptable.allows(@holders.key_at(at))
       == (is_acceptable or (text is :one_of(named) and named.has(@holders.key_at(at))))
-    if is_acceptable { rows.remove_all(@holders.value_at(at)) }
+    if is_acceptable {
+      budget.spend(@holders.value_at(at).steps() + 2)
+      rows.remove_all(@holders.value_at(at))
+    }
   }
 
   rows
 }
 
 // Returns the listed rows that name none of these values as an option.
-fn Column.rows_without(self, values: Set<Text>) -> RowSet {
-  claim every row: Size {
-    result.has(row) == (@listed.has(row) and every value in values { not @holds(row, value) })
+fn Column.rows_without(self, values: Set<Text>, edit budget: Budget) -> RowSet {
+  claim if succeeds {
+    every row: Size {
+      result.has(row) == (@listed.has(row) and every value in values { not @holds(row, value) })
+    }
   }
 
   var rows = @listed
@@ -411,7 +492,9 @@ fn Column.rows_without(self, values: Set<Text>) -> RowSet {
         == (@listed.has(row) and every done in values { _rest.has(done) or not @holds(row, done) })
     }
 
-    if @holders.get(value) is some(holders) { rows.remove_all(holders) }
+    holders = @holders.get(value) else continue
+    budget.spend(holders.steps())
+    rows.remove_all(holders)
   }
 
   rows
@@ -497,6 +580,28 @@ pub spec fn Postings.misses(self, row: Size, field: Text, acceptable: Values) ->
   acceptable is not :none_of(_)
     and @columns.get(field) is some(column)
     and column.misses(row, acceptable)
+}
+
+// Whether these rows have none that misses the field, or else looking it up takes more steps than
+// judging was reckoned to, for them and perhaps some others.
+pub spec fn Postings.is_done_with(self, field: Text, acceptable: Values, rows: RowSet) -> Bool {
+  (every row: Size { not (rows.has(row) and @misses(row, field, acceptable)) })
+    or (acceptable is not :none_of(_)
+      and @columns.get(field) is some(column)
+      and any judged: RowSet {
+        rows.is_within(judged) and column.look_up(acceptable, column.steps_to_judge(judged)) is none
+      })
+}
+
+proof fn stays_done(postings: Postings, before: RowSet, after: RowSet) {
+  require after.is_within(before)
+
+  claim every field: Text {
+    every acceptable: Values {
+      not postings.is_done_with(field, acceptable, before)
+        or postings.is_done_with(field, acceptable, after)
+    }
+  }
 }
 
 pub spec fn Postings.excludes(self, row: Size, wanted: Description) -> Bool {

@@ -18,7 +18,7 @@ fn filed() -> Postings {
 fn candidates_for(query: [Condition]) -> List<Size> {
   var rows = RowSet()
   for row in 0..4 { rows.add(row) }
-  filed().candidates(Description.of(query), rows)
+  filed().candidates(Description.of(query), rows).list()
 }
 
 test "rows whose listed options all miss aren't candidates" {
@@ -54,7 +54,7 @@ fn dated_candidates(query: Condition) -> List<Size> {
     rows.add(row)
   }
 
-  postings.candidates(Description.of([query]), rows)
+  postings.candidates(Description.of([query]), rows).list()
 }
 
 // Row 5 may hold any text, so it's always a candidate.

@@ -24,7 +24,16 @@ pub type Query {
 pub fn Query.new(conditions: [Condition]) -> Query {
   claim identical(result.conditions, conditions)
 
-  Query { wanted: Description.of(conditions), conditions: proof_only(conditions), as_ranges: Map() }
+  // A list is quicker to look up and to judge by than ranges, so it stays a list if a range cuts
+  // it.
+  var wanted = Description.of(conditions)
+  for condition in conditions {
+    invariant wanted.means(conditions) and are_in_order(wanted.fields.keys(), conditions)
+
+    if condition.values is :one_of(listed) { wanted.relist(condition.field, listed) }
+  }
+
+  Query { wanted, conditions: proof_only(conditions), as_ranges: Map() }
 }
 
 pub fn Query.judge(edit self, record: Description) -> Verdict {

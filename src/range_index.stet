@@ -4,8 +4,9 @@
 // middle of the smallest aligned block of numbers that holds it. A range always has its pivot, and
 // the ranges that have a given number can only be under 64 pivots, one for each size of block.
 
+import ./budget { Budget }
 import ./ordered { OrderedSet }
-import ./range_set { Range, RangeSet, are_gaps }
+import ./range_set { Range, RangeSet, are_gaps, is_in_any }
 
 // A range's pivot, one of its ends, its other end, and its row.
 type Entry = (Int, Int, Int, Size)
@@ -75,16 +76,37 @@ pub fn RangeIndex.remove(edit self, row: Size, range: Range) {
 }
 
 // Returns the rows that have one of these numbers, some of them more than once.
-pub fn RangeIndex.rows_meeting(self, numbers: RangeSet) -> List<Size> {
-  claim every row: Size {
-    result.has(row) == any number: Int { numbers.has(number) and @covers(row, number) }
+pub fn RangeIndex.rows_meeting(self, numbers: RangeSet, edit budget: Budget) -> List<Size> {
+  claim if succeeds {
+    every row: Size {
+      result.has(row) == any number: Int { numbers.has(number) and @covers(row, number) }
+    }
   }
 
   // A range meets the numbers if its pivot is among them, or if it reaches out of its pivot's gap.
   ranges = numbers.list()
   gaps = numbers.gaps()
-  inside = ranges.flat_map(range => @rows_pivoted_in(range))
-  leaving = gaps.flat_map(gap => @rows_leaving(gap))
+  var inside = List<Size>(), leaving = List<Size>()
+  for at, wanted in ranges {
+    invariant every row: Size {
+      inside.has(row) == any range: Range {
+        @has(row, range) and is_in_any(pivot_of(range), ranges[..at])
+      }
+    }
+
+    inside.append(@rows_pivoted_in(wanted, edit budget))
+  }
+
+  for at, next in gaps {
+    invariant every row: Size {
+      leaving.has(row) == any range: Range {
+        @has(row, range) and any gap in gaps[..at] { leaves(range, gap) }
+      }
+    }
+
+    leaving.append(@rows_leaving(next, edit budget))
+  }
+
   prove every row: Size {
     inside.has(row) == any range: Range { @has(row, range) and numbers.has(pivot_of(range)) }
   }
@@ -107,21 +129,51 @@ pub fn RangeIndex.rows_meeting(self, numbers: RangeSet) -> List<Size> {
   inside + leaving
 }
 
-fn RangeIndex.rows_pivoted_in(self, wanted: Range) -> List<Size> {
-  claim every row: Size {
-    result.has(row) == any range: Range { @has(row, range) and wanted.has(pivot_of(range)) }
+fn RangeIndex.rows_pivoted_in(self, wanted: Range, edit budget: Budget) -> List<Size> {
+  claim if succeeds {
+    every row: Size {
+      result.has(row) == any range: Range { @has(row, range) and wanted.has(pivot_of(range)) }
+    }
   }
 
-  rows_between(@by_low, (wanted.low, lowest, lowest, 0), (wanted.high, highest, highest, last_row))
+  rows_between(
+    @by_low,
+    (wanted.low, lowest, lowest, 0),
+    (wanted.high, highest, highest, last_row),
+    edit budget,
+  )
 }
 
-fn RangeIndex.rows_leaving(self, gap: Range) -> List<Size> {
-  claim every row: Size {
-    result.has(row) == any range: Range { @has(row, range) and leaves(range, gap) }
+fn RangeIndex.rows_leaving(self, gap: Range, edit budget: Budget) -> List<Size> {
+  claim if succeeds {
+    every row: Size {
+      result.has(row) == any range: Range { @has(row, range) and leaves(range, gap) }
+    }
   }
 
-  below = pivots_near(gap.low, gap).flat_map(pivot => @rows_starting_below(pivot, gap.low))
-  above = pivots_near(gap.high, gap).flat_map(pivot => @rows_ending_above(pivot, gap.high))
+  var below = List<Size>(), above = List<Size>()
+  low_pivots = pivots_near(gap.low, gap)
+  for at, pivot in low_pivots {
+    invariant every row: Size {
+      below.has(row) == any range: Range {
+        @has(row, range) and low_pivots[..at].has(pivot_of(range)) and range.low < gap.low
+      }
+    }
+
+    below.append(@rows_starting_below(pivot, gap.low, edit budget))
+  }
+
+  high_pivots = pivots_near(gap.high, gap)
+  for at, pivot in high_pivots {
+    invariant every row: Size {
+      above.has(row) == any range: Range {
+        @has(row, range) and high_pivots[..at].has(pivot_of(range)) and range.high > gap.high
+      }
+    }
+
+    above.append(@rows_ending_above(pivot, gap.high, edit budget))
+  }
+
   prove every range: Range {
     if range.low < gap.low <= range.high { pivot_of(range) == middle(gap.low, level_of(range)) }
   } by {
@@ -137,36 +189,57 @@ fn RangeIndex.rows_leaving(self, gap: Range) -> List<Size> {
   below + above
 }
 
-fn RangeIndex.rows_starting_below(self, pivot: Int, limit: Int) -> List<Size> {
-  claim every row: Size {
-    result.has(row) == any range: Range {
-      @has(row, range) and pivot_of(range) == pivot and range.low < limit
+fn RangeIndex.rows_starting_below(self, pivot: Int, limit: Int, edit budget: Budget) -> List<Size> {
+  claim if succeeds {
+    every row: Size {
+      result.has(row) == any range: Range {
+        @has(row, range) and pivot_of(range) == pivot and range.low < limit
+      }
     }
   }
 
   if limit == lowest { return [] }
-  rows_between(@by_low, (pivot, lowest, lowest, 0), (pivot, limit - 1, highest, last_row))
+  rows_between(
+    @by_low,
+    (pivot, lowest, lowest, 0),
+    (pivot, limit - 1, highest, last_row),
+    edit budget,
+  )
 }
 
-fn RangeIndex.rows_ending_above(self, pivot: Int, limit: Int) -> List<Size> {
-  claim every row: Size {
-    result.has(row) == any range: Range {
-      @has(row, range) and pivot_of(range) == pivot and range.high > limit
+fn RangeIndex.rows_ending_above(self, pivot: Int, limit: Int, edit budget: Budget) -> List<Size> {
+  claim if succeeds {
+    every row: Size {
+      result.has(row) == any range: Range {
+        @has(row, range) and pivot_of(range) == pivot and range.high > limit
+      }
     }
   }
 
   if limit == highest { return [] }
-  rows_between(@by_high, (pivot, limit + 1, lowest, 0), (pivot, highest, highest, last_row))
+  rows_between(
+    @by_high,
+    (pivot, limit + 1, lowest, 0),
+    (pivot, highest, highest, last_row),
+    edit budget,
+  )
 }
 
-fn rows_between(entries: OrderedSet<Entry>, first: Entry, last: Entry) -> List<Size> {
-  claim every row: Size {
-    result.has(row) == any entry: Entry {
-      entries.has(entry) and first <= entry <= last and entry.3 == row
+fn rows_between(
+  entries: OrderedSet<Entry>,
+  first: Entry,
+  last: Entry,
+  edit budget: Budget,
+) -> List<Size> {
+  claim if succeeds {
+    every row: Size {
+      result.has(row) == any entry: Entry {
+        entries.has(entry) and first <= entry <= last and entry.3 == row
+      }
     }
   }
 
-  entries.between(first, last).map(entry => entry.3)
+  entries.between(first, last, edit budget).map(entry => entry.3)
 }
 
 // Returns the pivots in the gap that a range could have if it has this number and some other.

@@ -18,6 +18,11 @@ fn random_range(edit rng: random.Rng) -> Range {
   Range { low: min(one, other), high: max(one, other) }
 }
 
+fn all_rows_meeting(index: RangeIndex, ranges: [Range]) -> List<Size> {
+  var budget = Budget(10_000)
+  index.rows_meeting(RangeSet.of(ranges), edit budget)
+}
+
 test "it finds just the rows that trying every range finds" {
   var rng = random.new(each(1, 2, 3)), index = RangeIndex(), filed = Map<Size, Range>()
   for _ in 0..600 {
@@ -30,7 +35,7 @@ test "it finds just the rows that trying every range finds" {
     meeting = filed.filter(
       (_, range) => wanted.any(other => other.low <= range.high and range.low <= other.high)
     )
-    expect Set.of(index.rows_meeting(RangeSet.of(wanted))) == Set.of(meeting.keys())
+    expect Set.of(all_rows_meeting(index, wanted)) == Set.of(meeting.keys())
   }
 
   for row, range in filed { index.remove(row, range) }
@@ -41,7 +46,7 @@ test "a wide range isn't visited again for each number that it meets" {
   var index = RangeIndex()
   index.add(0, Range { low: 0, high: 1000 })
   odd = List.filled_by(500, n => Range { low: 2 * n + 1, high: 2 * n + 1 })
-  expect index.rows_meeting(RangeSet.of(odd)) == [0, 0]
+  expect all_rows_meeting(index, odd) == [0, 0]
 }
 
 expect pivot_of(Range { low: -1, high: 0 }) == 0 and pivot_of(Range { low: 5, high: 5 }) == 5

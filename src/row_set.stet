@@ -22,6 +22,15 @@ pub fn RowSet.is_empty(self) -> Bool {
   @words.is_empty()
 }
 
+pub fn RowSet.size(self) -> Int {
+  var size = 0
+  for _, word in @words { size += word.count_ones() }
+  size
+}
+
+// The steps that it takes to copy the set, or to remove its rows from another.
+pub fn RowSet.steps(self) -> Size { @words.size }
+
 pub fn RowSet.add(edit self, row: Size) {
   claim every other: Size { @has(other) == ((old self).has(other) or other == row) }
 
@@ -83,3 +92,7 @@ fn RowSet.clear_bits(edit self, block: Block, bits: u64) {
 }
 
 pub spec fn RowSet.has(self, row: Size) -> Bool { has_bit(@word(row / 64), row % 64) }
+
+pub spec fn RowSet.is_within(self, other: RowSet) -> Bool {
+  every row: Size { not @has(row) or other.has(row) }
+}
