@@ -44,6 +44,31 @@ test "a broad range doesn't slow a search by inventory number" {
   }
 }
 
+test "a search by none_of finds the records that may hold something else" {
+  var index = Index.new()
+  index.add("cup", [exactly("site", "Olynthus")])
+  index.add("pot", [one_of("site", ["Olynthus", "Pella"])])
+  index.add("jug", [exactly("site", "Pella")])
+  index.add("tile", [none_of("site", ["Olynthus"])])
+  index.add("coin", [between("site", 1, 2)])
+  index.add("lamp", [])
+
+  expect found(index, [none_of("site", ["Olynthus"])]) == "coin, jug, tile, lamp (site), pot (site)"
+  expect found(index, [none_of("site", ["Olynthus", "Pella", "1", "2"])])
+    == "lamp (site), tile (site)"
+}
+
+test "ruling out the site of all the other records is as quick as naming the one that's left" {
+  var index = Index.new()
+  for n in 0..catalog_size {
+    index.add("find {n}", [exactly("site", if n == 7 { "Pella" } else { "Olynthus" })])
+  }
+
+  query = [none_of("site", ["Olynthus"])]
+  expect found(index, query) == "find 7"
+  expect work_to_search(index, query) <= 3 * work_to_search(index, [exactly("site", "Pella")])
+}
+
 // Each field is stored in another way: as text or as a number, shared by many records or by none,
 // and as a list or a range.
 fn varied_record(n: Int) -> List<Condition> {
