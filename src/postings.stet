@@ -574,12 +574,9 @@ spec fn Postings.is_same_except_at(self, row: Size, field: Text, before: Posting
   }
 }
 
-// Whether the row's options are finite, and all miss an acceptable list or range. A query that just
-// rules values out skips nothing.
+// Whether the row's options are finite, and none is acceptable.
 pub spec fn Postings.misses(self, row: Size, field: Text, acceptable: Values) -> Bool {
-  acceptable is not :none_of(_)
-    and @columns.get(field) is some(column)
-    and column.misses(row, acceptable)
+  @columns.get(field) is some(column) and column.misses(row, acceptable)
 }
 
 // Whether these rows have none that misses the field, or else looking it up takes more steps than

@@ -69,6 +69,33 @@ test "ruling out the site of all the other records is as quick as naming the one
   expect work_to_search(index, query) <= 3 * work_to_search(index, [exactly("site", "Pella")])
 }
 
+test "however a query rules out the other records, it's as quick as naming the one that's left" {
+  common = each(
+    exactly("site", "1"),
+    one_of("site", ["1", "2"]),
+    between("site", 1, 2),
+    in_ranges("site", [Range { low: 1, high: 1 }, Range { low: 3, high: 3 }]),
+  )
+
+  var index = Index.new()
+  for n in 0..catalog_size { index.add("find {n}", [common]) }
+  index.add("jug", [exactly("site", "7")])
+  naming = work_to_search(index, [exactly("site", "7")])
+
+  wordings: List<List<Condition>> = [
+    [none_of("site", ["1", "2", "3"])],
+    [none_of("site", ["1"]), none_of("site", ["Olynthus", "2", "3"])],
+    [outside("site", 1, 3)],
+    [outside("site", 2, 3), none_of("site", ["1"])],
+    [at_least("site", 4)],
+  ]
+
+  for query in wordings {
+    expect found(index, query) == "jug"
+    expect work_to_search(index, query) <= 3 * naming
+  }
+}
+
 // Each field is stored in another way: as text or as a number, shared by many records or by none,
 // and as a list or a range.
 fn varied_record(n: Int) -> List<Condition> {
