@@ -19,6 +19,7 @@
 12. A record that I save as JSON loads with the same options, even after a tool has read its numbers as floating point. Records that earlier versions saved still load.
 13. A field that may hold anything takes no more memory than one that I don't mention.
 14. Adding a short condition, of any kind and in any place, never makes a search that found few records much slower.
+15. Ruling values out of a search is about as quick as naming the few that are left.
 
 ## Other rules that a user would notice
 - An unknown field may hold any text, not only numbers, and including a value that nobody has named yet. No list or range of acceptable values makes it a certain match, and ruling values out never leaves it empty.

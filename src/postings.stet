@@ -169,7 +169,7 @@ pub fn Postings.candidates(self, wanted: Description, rows: RowSet) -> RowSet {
 
   claim every field, acceptable in wanted.fields { @is_done_with(field, acceptable, result) }
 
-  var left = copy rows, turn = 2 * rows.steps() + 1
+  var left = copy rows, turn = 2 * rows.steps()
   var waiting = Set.of(wanted.fields.keys())
   while not waiting.is_empty() {
     invariant turn >= 1 and every field in waiting { wanted.fields.has(field) }
@@ -223,19 +223,35 @@ fn Postings.try_to_skip(
 
   claim if result { @is_done_with(field, acceptable, rows) } else { steps < Int.max_value() }
 
-  if acceptable is :none_of(_) { return true }
   column = @columns.get(field) else return true
-  worth = column.steps_to_judge(rows)
+  worth = column.steps_saved(rows, acceptable)
   missing = column.look_up(acceptable, min(steps, worth)) else return steps >= worth
   rows.remove_all(missing)
   true
 }
 
-// Estimates the work of judging these rows by this field. The weights were measured. Rows that lie
-// apart cost more, since their records miss the processor's cache, and so do long lists of options.
-fn Column.steps_to_judge(self, rows: RowSet) -> Int {
-  per_row = 8 + @holders.size / max(@listed.size(), 1)
-  rows.size().saturating_mul(per_row).saturating_add(24 * rows.steps())
+// Estimates the most judging that a lookup could save among these rows. The weights were measured.
+// Rows that lie apart cost more, since their records miss the processor's cache.
+fn Column.steps_saved(self, rows: RowSet, acceptable: Values) -> Int {
+  // A record's whole list may have to be read, unless the query just rules values out.
+  (most, per_row) = if acceptable is :none_of(ruled_out) {
+    (min(rows.size(), @most_rows_with(ruled_out)), 8)
+  } else {
+    (rows.size(), 8 + @holders.size / max(@listed.size(), 1))
+  }
+
+  most.saturating_mul(per_row).saturating_add(24 * min(most, rows.steps()))
+}
+
+// Returns an upper limit on how many rows have one of these values.
+fn Column.most_rows_with(self, values: Set<Text>) -> Int {
+  var most = 0
+  for value in values {
+    if not @ranges.is_empty() and to_number(value) is not none { return @listed.size() }
+    if @holders.get(value) is some(rows) { most = most.saturating_add(64 * rows.steps()) }
+  }
+
+  most
 }
 
 fn Column.add(edit self, row: Size, options: Values) {
@@ -389,8 +405,6 @@ fn Column.remove_options(edit self, row: Size, options: Set<Text>) {
 
 // Returns the listed rows that have no acceptable option, or none if that takes too many steps.
 fn Column.look_up(self, acceptable: Values, steps: Int) -> RowSet? {
-  proved require acceptable is not :none_of(_)
-
   claim if result is some(missing) {
     every row: Size { missing.has(row) == @misses(row, acceptable) }
   }
@@ -400,17 +414,15 @@ fn Column.look_up(self, acceptable: Values, steps: Int) -> RowSet? {
 }
 
 fn Column.rows_missing(self, acceptable: Values, edit budget: Budget) -> RowSet {
-  proved require acceptable is not :none_of(_)
-
   claim if succeeds {
     every row: Size { result.has(row) == @misses(row, acceptable) }
   }
 
   budget.spend(@listed.steps())
-  var rows = if acceptable is :ranged(ranged) {
-    @rows_outside(ranged, edit budget)
-  } else {
-    @rows_without(acceptable.named(), edit budget)
+  var rows = match acceptable {
+    :one_of(values) => @rows_without(values, edit budget)
+    :none_of(values) => @rows_with_only(values, edit budget)
+    :ranged(ranged) => @rows_outside(ranged, edit budget)
   }
 
   if @ranges.is_empty() { return rows }
@@ -469,7 +481,7 @@ fn Column.rows_outside(self, acceptable: Ranged, edit budget: Budget) -> RowSet 
     prove acceptable.allows(@holders.key_at(at))
       == (is_acceptable or (text is :one_of(named) and named.has(@holders.key_at(at))))
     if is_acceptable {
-      budget.spend(@holders.value_at(at).steps() + 2)
+      budget.spend(@holders.value_at(at).steps())
       rows.remove_all(@holders.value_at(at))
     }
   }
@@ -493,6 +505,31 @@ fn Column.rows_without(self, values: Set<Text>, edit budget: Budget) -> RowSet {
     }
 
     holders = @holders.get(value) else continue
+    budget.spend(holders.steps())
+    rows.remove_all(holders)
+  }
+
+  rows
+}
+
+// Returns the listed rows that name no other value than these as an option.
+fn Column.rows_with_only(self, values: Set<Text>, edit budget: Budget) -> RowSet {
+  claim if succeeds {
+    every row: Size {
+      result.has(row)
+        == (@listed.has(row) and every value: Text { values.has(value) or not @holds(row, value) })
+    }
+  }
+
+  var rows = @listed
+  for option, holders in @holders {
+    invariant every row: Size {
+      rows.has(row)
+        == (@listed.has(row)
+          and every done: Text { _rest.has(done) or values.has(done) or not @holds(row, done) })
+    }
+
+    if values.has(option) { continue }
     budget.spend(holders.steps())
     rows.remove_all(holders)
   }
@@ -583,11 +620,10 @@ pub spec fn Postings.misses(self, row: Size, field: Text, acceptable: Values) ->
 // judging was reckoned to, for them and perhaps some others.
 pub spec fn Postings.is_done_with(self, field: Text, acceptable: Values, rows: RowSet) -> Bool {
   (every row: Size { not (rows.has(row) and @misses(row, field, acceptable)) })
-    or (acceptable is not :none_of(_)
-      and @columns.get(field) is some(column)
-      and any judged: RowSet {
-        rows.is_within(judged) and column.look_up(acceptable, column.steps_to_judge(judged)) is none
-      })
+    or (@columns.get(field) is some(column) and any judged: RowSet {
+      rows.is_within(judged)
+        and column.look_up(acceptable, column.steps_saved(judged, acceptable)) is none
+    })
 }
 
 proof fn stays_done(postings: Postings, before: RowSet, after: RowSet) {

@@ -26,6 +26,8 @@ test "rows whose listed options all miss aren't candidates" {
   expect candidates_for([one_of("region", ["Corinth", "Crete"])]) == [1, 2, 3]
   expect candidates_for([exactly("region", "Attica"), exactly("material", "clay")]) == [0, 2]
   expect candidates_for([exactly("material", "glass")]) == [2]
+  expect candidates_for([none_of("region", ["Attica"])]) == [1, 2, 3]
+  expect candidates_for([none_of("region", ["Attica", "Corinth"])]) == [1, 3]
   expect candidates_for([exactly("maker", "Exekias")]) == [0, 1, 2, 3]
 }
 
@@ -61,6 +63,7 @@ fn dated_candidates(query: Condition) -> List<Size> {
 test "rows whose ranges and listed years all miss aren't candidates" {
   expect dated_candidates(exactly("date", "-500")) == [3, 5]
   expect dated_candidates(one_of("date", ["-450", "modern"])) == [0, 1, 4, 5]
+  expect dated_candidates(none_of("date", ["-500", "30", "150"])) == [0, 1, 2, 4, 5]
   expect dated_candidates(between("date", -399, 99)) == [3, 5]
   expect dated_candidates(between("date", 150, 150)) == [1, 4, 5]
   expect dated_candidates(at_most("date", -601)) == [2, 5]

@@ -28,8 +28,8 @@ pub fn RowSet.size(self) -> Int {
   size
 }
 
-// The steps that it takes to copy the set, or to remove its rows from another.
-pub fn RowSet.steps(self) -> Size { @words.size }
+// The steps that it takes to fetch the set, and copy it or remove its rows from another.
+pub fn RowSet.steps(self) -> Size { @words.size + 2 }
 
 pub fn RowSet.add(edit self, row: Size) {
   claim every other: Size { @has(other) == ((old self).has(other) or other == row) }
