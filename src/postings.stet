@@ -13,6 +13,9 @@ import ./values { Values, anything, is_anything }
 // A scan passes this many listed numbers in one step.
 const numbers_per_step = 16
 
+// Searching a column's ranges takes about this many steps, even if it finds none.
+const steps_to_search_ranges = 200
+
 // `listed` has the rows whose options for this field are finite. They're in `holders` again under
 // each option that they name, and in `ranges` under each range. Other rows are always candidates,
 // so unknown fields cost nothing.
@@ -419,6 +422,7 @@ fn Column.rows_missing(self, acceptable: Values, edit budget: Budget) -> RowSet 
   }
 
   budget.spend(@listed.steps())
+  if not @ranges.is_empty() { budget.spend(steps_to_search_ranges) }
   var rows = match acceptable {
     :one_of(values) => @rows_without(values, edit budget)
     :none_of(values) => @rows_with_only(values, edit budget)

@@ -51,12 +51,14 @@ fn dated_candidates(query: Condition) -> List<Size> {
   ]
 
   var postings = Postings(), rows = RowSet()
-  for row, facts in dates {
-    postings.add(row, Description.of(facts))
+
+  // The other rows are only there to make a lookup worth its cost.
+  for row in 0..100 {
+    postings.add(row, Description.of(dates.get(row) else [exactly("date", "0")]))
     rows.add(row)
   }
 
-  postings.candidates(Description.of([query]), rows).list()
+  postings.candidates(Description.of([query]), rows).list().filter(row => row < dates.size)
 }
 
 // Row 5 may hold any text, so it's always a candidate.
