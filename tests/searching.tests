@@ -97,7 +97,7 @@ test "however a query rules out the other records, it's as quick as naming the o
 }
 
 // Each field is stored in another way: as text or as a number, shared by many records or by none,
-// and as a list or a range.
+// and as a list, a range or what's ruled out.
 fn varied_record(n: Int) -> List<Condition> {
   is_early = n < catalog_size / 2
   find(n) + [
@@ -107,6 +107,7 @@ fn varied_record(n: Int) -> List<Condition> {
     exactly("site", if n == 7 { "Pella" } else { "Olynthus" }),
     exactly("region", if is_early or n == catalog_size / 2 { "Attica" } else { "Crete" }),
     exactly("material", if is_early { "gold" } else { "clay" }),
+    if n == 7 { exactly("maker", "Exekias") } else { none_of("maker", ["Exekias"]) },
   ]
 }
 
@@ -119,6 +120,7 @@ fn narrow_queries() -> List<List<Condition>> {
     [between("depth", 60, 90)],
     [outside("depth", 90, 10 * catalog_size)],
     [exactly("site", "Pella")],
+    [exactly("maker", "Exekias")],
     [none_of("site", ["Olynthus"])],
     [exactly("region", "Attica"), exactly("material", "clay")],
     [at_most("depth", 5 * catalog_size), at_least("serial", catalog_size / 2)],
