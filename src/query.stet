@@ -14,7 +14,11 @@ pub type Query {
 
   // The wanted lists that a ranged record has been judged by, so that each is converted only once.
   as_ranges: Map<Text, Values>,
+
+  // The position in `wanted` of the field that excluded the last record, if one did.
+  last_to_exclude: Size? = none,
 }
+  claim if @last_to_exclude is some(at) { at < @wanted.fields.size }
   claim @wanted.means(@conditions)
   claim are_in_order(@wanted.fields.keys(), @conditions)
   claim every field, values in @as_ranges {
@@ -45,6 +49,14 @@ pub fn Query.judge(edit self, record: Description) -> Verdict {
   claim if result is :possible(fields) { are_unsettled(fields, record, @conditions) }
   claim if result is :possible(fields) { are_in_order(fields, @conditions) }
 
+  // One field often excludes most records, and the fields before it shouldn't slow that down.
+  if @last_to_exclude is some(at) {
+    field = @wanted.fields.key_at(at)
+    wanted = @wanted.fields.value_at(at)
+    if compare(record.get(field), field, wanted, edit @as_ranges) is :no_option { return :excluded }
+    @last_to_exclude = none
+  }
+
   var unsettled = List<Text>()
   for field, wanted in @wanted.fields {
     invariant every name, values in @as_ranges {
@@ -66,18 +78,31 @@ pub fn Query.judge(edit self, record: Description) -> Verdict {
       }
     }
 
-    options = record.get(field)
-    acceptable = if options is :ranged(_) and wanted is not :ranged(_) {
-      @as_ranges.get_or_insert_by(field, () => :ranged(wanted.to_ranged()))
-    } else {
-      wanted
+    match compare(record.get(field), field, wanted, edit @as_ranges) {
+      :every_option => {}
+      :some_options => unsettled.push(field)
+      :no_option => {
+        @last_to_exclude = @wanted.fields.position(field)
+        return :excluded
+      }
     }
-
-    if not options.overlaps(acceptable) { return :excluded }
-    if not options.is_within(acceptable) { unsettled.push(field) }
   }
 
   if unsettled.is_empty() { :certain } else { :possible(unsettled) }
+}
+
+// Which of a field's options are acceptable.
+type Fit = no_option | some_options | every_option
+
+fn compare(options: Values, field: Str, wanted: Values, edit as_ranges: Map<Text, Values>) -> Fit {
+  acceptable = if options is :ranged(_) and wanted is not :ranged(_) {
+    as_ranges.get_or_insert_by(field, () => :ranged(wanted.to_ranged()))
+  } else {
+    wanted
+  }
+
+  if not options.overlaps(acceptable) { return :no_option }
+  if options.is_within(acceptable) { :every_option } else { :some_options }
 }
 
 // Every option of every field is acceptable.
