@@ -1,8 +1,7 @@
 # Notes
 
 ## Open questions
-1. **Should filling in bring back a value that a record has ruled out?** The ticket says that an open field "then has the condition's options". Taken literally, a jug that's "none of Crete" and is filled in with "Attica or Crete" would match Crete again, which breaks rule 3. So `fill_in` narrows, and the jug is left with just Attica.
-2. **What if an open field has ruled out all of the condition's options?** The ticket doesn't say. By rule 4, filling that jug in with "exactly Crete" is refused, and no record changes. The alternative is to skip the jug and fill in the rest, but then nothing would tell you that it contradicts the condition and is still open.
+1. **Does rule 14 cover a found record that lists very many options?** Judging a record by a range may read its whole list for that field, so adding a range slows a search that finds a record with, say, 100,000 listed numbers by a millisecond or two. Avoiding that would take more memory in every listed field, so I left it.
 
 ## Rules that must always hold
 1. A match is certain exactly when every possibility satisfies my query, and possible when only some do. No match is missed or listed twice.
@@ -20,6 +19,8 @@
 13. A field that may hold anything takes no more memory than one that I don't mention.
 14. Adding a short condition, of any kind and in any place, never makes a search that found few records much slower.
 15. Ruling values out of a search is about as quick as naming the few that are left.
+16. Filling in never brings back a value that a record has ruled out.
+17. If filling in would leave any record with no options, the whole call is refused.
 
 ## Other rules that a user would notice
 - An unknown field may hold any text, not only numbers, and including a value that nobody has named yet. No list or range of acceptable values makes it a certain match, and ruling values out never leaves it empty.
