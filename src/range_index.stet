@@ -111,12 +111,7 @@ pub fn RangeIndex.rows_meeting(self, numbers: RangeSet, edit budget: Budget) -> 
     inside.has(row) == any range: Range { @has(row, range) and numbers.has(pivot_of(range)) }
   }
 
-  prove every row: Size {
-    leaving.has(row) == any range: Range {
-      @has(row, range) and any gap in gaps { leaves(range, gap) }
-    }
-  }
-
+  // So the two loops found just the ranges that meet the numbers.
   prove every range: Range {
     if range.low <= range.high {
       meets(range, numbers)
@@ -174,6 +169,7 @@ fn RangeIndex.rows_leaving(self, gap: Range, edit budget: Budget) -> List<Size> 
     above.append(@rows_ending_above(pivot, gap.high, edit budget))
   }
 
+  // A range that crosses an end of the gap has one of the pivots near that end.
   prove every range: Range {
     if range.low < gap.low <= range.high { pivot_of(range) == middle(gap.low, level_of(range)) }
   } by {

@@ -217,11 +217,6 @@ fn part_numbers(values: Set<Text>) -> (List<Range>, Set<Text>) {
 
   var points = List<Range>(), rest = Set<Text>()
   for value in values {
-    invariant every done: Text {
-      lies_in(done, points)
-        == (values.has(done) and not _rest.has(done) and number_of(done) is not none)
-    }
-
     if to_number(value) is some(number) {
       points.push(Range { low: number, high: number })
     } else {

@@ -31,6 +31,7 @@ test "it behaves like a list of flags" (steps: List<Step>) {
     }
 
     expect rows.is_empty() == not flags.has(true)
+    expect rows.size() == flags.count(flag => flag)
     expect rows.list().sorted() == List.filled_by(256, row => Size(row)).filter(row => flags[row])
   }
 }
