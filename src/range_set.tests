@@ -1,3 +1,5 @@
+import ../tests/helpers { range }
+
 // Ranges end near the lowest number, near zero or near the highest, and the numbers tried cover
 // each stretch between those ends.
 const points: List<Int> = [
@@ -41,8 +43,6 @@ test "a set agrees with trying each number" (our_ends: Ends, their_ends: Ends) {
   rest.remove_all(theirs.gaps())
   expect members(rest) == common
 }
-
-fn range(low: Int, high: Int) -> Range { Range { low, high } }
 
 test "ranges are put in order, and joined where they overlap or touch" {
   numbers = RangeSet.of([range(8, 9), range(3, 4), range(0, 2), range(1, 1)])

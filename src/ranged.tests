@@ -1,4 +1,4 @@
-fn range(low: Int, high: Int) -> Range { Range { low, high } }
+import ../tests/helpers { range }
 
 fn samples() -> List<Ranged> {
   lists: List<Set<Text>> = [Set(), Set.of(["1", "3"]), Set.of(["2", "a"]), Set.of(["a", "02"])]

@@ -3,9 +3,7 @@
 import uncertain {
   BackwardRange, Index, NoOptionsLeft, Range, at_least, between, in_ranges, outside,
 }
-import ./helpers { found }
-
-fn range(low: Int, high: Int) -> Range { Range { low, high } }
+import ./helpers { found, range }
 
 fn refusal_of<E: Shown>(call: fn() fails E) -> Text {
   call() catch refusal { return "{refusal}" }

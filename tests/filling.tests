@@ -4,7 +4,7 @@ import uncertain {
   Index, NoOptionsLeft, Range, at_least, at_most, between, exactly, in_ranges, none_of, one_of,
   outside, unknown,
 }
-import ./helpers { found }
+import ./helpers { found, rebuild }
 
 test "a missing or unknown field is filled in, and a listed one stays as it is" {
   var index = Index.new()
@@ -43,13 +43,12 @@ test "a field that only rules values out is open, and can be narrowed once it's 
 }
 
 test "a field that's only outside a range is open, and is saved as it was filled in" {
-  var index = Index.new(), rebuilt = Index.new()
+  var index = Index.new()
   index.add("tile", [outside("date", 1, 10)])
   index.add("bead", [outside("date", 1, 10), at_least("date", 0)])
   expect index.fill_in(between("date", 100, 200)) == ["tile"]
 
-  for id in index.ids() { rebuilt.add(id, index.get(id) else panic("it was added")) }
-  for catalog in [index, rebuilt] {
+  for catalog in [index, rebuild(index)] {
     expect found(catalog, [between("date", 100, 200)]) == "tile, bead (date)"
   }
 }

@@ -1,7 +1,9 @@
 // Helpers that the tests share.
 
 import runtime
-import uncertain { Condition, Index }
+import uncertain { Condition, Index, Range }
+
+pub fn range(low: Int, high: Int) -> Range { Range { low, high } }
 
 // Lists the certain matches, and then each possible one with its unsettled fields in brackets.
 pub fn found(index: Index, query: [Condition]) -> Text {
@@ -10,7 +12,23 @@ pub fn found(index: Index, query: [Condition]) -> Text {
   (matches.certain + possible).join(", ")
 }
 
+// Returns a new index with the records that `ids` and `get` report.
+pub fn rebuild(index: Index) -> Index {
+  var rebuilt = Index.new()
+  for id in index.ids() {
+    rebuilt.add(id, index.get(id) else panic("each id has a record"))
+  }
+
+  rebuilt
+}
+
 // The test runner counts the work, so the machine's speed doesn't matter.
 pub fn work_so_far() -> Int {
   runtime.read(:test_steps) else panic("tests count their steps")
+}
+
+pub fn work_to_search(index: Index, query: [Condition]) -> Int {
+  start = work_so_far()
+  _ = index.search(query)
+  work_so_far() - start
 }

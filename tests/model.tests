@@ -5,6 +5,7 @@ import uncertain {
   BackwardRange, Condition, DuplicateId, Index, Matches, NoOptionsLeft, NoSuchRecord, PossibleMatch,
   Range,
 }
+import ./helpers { rebuild }
 
 type Id = cup | pot | urn
 type Field = age | material | region
@@ -282,11 +283,7 @@ test "searches agree with trying every outcome" (steps: List<Step>, asked: [Clau
   }
 
   // What `ids` and `get` return is enough to rebuild the index.
-  var rebuilt = Index.new()
-  for id in index.ids() {
-    rebuilt.add(id, index.get(id) else panic("a listed id has a record"))
-  }
-
+  rebuilt = rebuild(index)
   for query in queries {
     expect rebuilt.search(conditions(query)) == model_search(model, query)
   }

@@ -4,12 +4,10 @@ import uncertain {
   Condition, Index, NoOptionsLeft, Range, Ranged, at_least, at_most, between, exactly, in_ranges,
   none_of, one_of, outside, unknown,
 }
-import ./helpers { found }
+import ./helpers { found, range, rebuild }
 
 const lowest = Int.min_value()
 const highest = Int.max_value()
-
-fn range(low: Int, high: Int) -> Range { Range { low, high } }
 
 fn ranged_options(index: Index, id: Str, field: Str) -> Ranged {
   some(:ranged(options)) = index.options(id, field) else panic("a range has touched the field")
@@ -80,12 +78,11 @@ test "text that only looks like a number lies in no range" {
 }
 
 test "several ranges read back joined and in order, and can be added to a new index" {
-  var index = Index.new(), rebuilt = Index.new()
+  var index = Index.new()
   dates = [range(151, 200), range(-450, -400), range(120, 130), range(100, 150)]
   index.add("statue", [in_ranges("date", dates)])
-  rebuilt.add("statue", index.get("statue") else panic("it was added"))
 
-  for catalog in [index, rebuilt] {
+  for catalog in [index, rebuild(index)] {
     expect ranged_options(catalog, "statue", "date").ranges()
       == [range(-450, -400), range(100, 200)]
     expect catalog.bounds("statue", "date") == range(-450, 200)

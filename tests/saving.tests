@@ -7,6 +7,7 @@ import uncertain {
   Condition, Index, OtherText, Range, Ranged, at_least, at_most, between, exactly, in_ranges,
   none_of, one_of, outside,
 }
+import ./helpers { range }
 
 data Saved is Json, Bytes { facts: List<Condition> }
 
@@ -94,22 +95,29 @@ fn through_floats(saved: Str) -> Text {
 expect through_floats(`[-7,9007199254740993,"9007199254740993"]`)
   == `[-7,9007199254740992,"9007199254740993"]`
 
-test "open-ended and large ranges survive a tool that reads numbers as floats" {
-  fact = each(
-    at_most("date", -701),
-    at_least("count", 3),
-    outside("date", 1, 10),
-    between("serial", 9007199254740993, 9007199254740995),
-  )
-
+// Saves a record with this one fact, passes it through floats, and loads it as "find".
+fn load_through_floats(fact: Condition) -> Index {
   saved = json.encode(Saved { facts: pot_with([fact]) })
   var index = Index.new()
   index.add("find", json.decode<Saved>(through_floats(saved)).facts)
-  expect index.get("find") == [fact]
-  if fact == at_most("date", -701) {
-    expect index.bounds("find", "date") == Range { low: -9223372036854775808, high: -701 }
-  } else if fact.field == "serial" {
-    expect index.bounds("find", "serial") == Range { low: 9007199254740993, high: 9007199254740995 }
+  index
+}
+
+test "open-ended and large ranges survive a tool that reads numbers as floats" {
+  cases: List<(Condition, Range?)> = [
+    (at_most("date", -701), range(-9223372036854775808, -701)),
+    (at_least("count", 3), range(3, 9223372036854775807)),
+    (outside("date", 1, 10), none),
+    (
+      between("serial", 9007199254740993, 9007199254740995),
+      range(9007199254740993, 9007199254740995),
+    ),
+  ]
+
+  for (fact, bounds) in cases {
+    index = load_through_floats(fact)
+    expect index.get("find") == [fact]
+    expect index.bounds("find", fact.field) == bounds
   }
 }
 

@@ -4,15 +4,9 @@ import uncertain {
   Condition, Index, Range, at_least, at_most, between, exactly, in_ranges, none_of, one_of, outside,
   unknown,
 }
-import ./helpers { found, work_so_far }
+import ./helpers { found, work_to_search }
 
 const catalog_size = 10_000
-
-fn work_to_search(index: Index, query: [Condition]) -> Int {
-  start = work_so_far()
-  _ = index.search(query)
-  work_so_far() - start
-}
 
 fn find(n: Int) -> List<Condition> {
   low = -700 + n % 300

@@ -6,7 +6,7 @@ import uncertain {
   Condition, Index, Range, at_least, at_most, between, exactly, in_ranges, none_of, one_of, outside,
   unknown,
 }
-import ./helpers { work_so_far }
+import ./helpers { work_so_far, work_to_search }
 
 // A job that's 8 times as large may take 12 times the work. A quadratic one would take up to 64.
 fn expect_linear<E>(job: fn(Size) fails E) fails E {
@@ -215,13 +215,6 @@ fn distant_date(dating: Dating, n: Int) -> Condition {
   }
 }
 
-fn work_to_find_one(index: Index, query: Condition) -> Int {
-  start = work_so_far()
-  matches = index.search([query])
-  expect matches.certain.size + matches.possible.size == 1
-  work_so_far() - start
-}
-
 // A search by date makes about 100 lookups however few records there are, so this compares growth.
 test "a search skips records that are dated far from it as cheaply as those of another region" {
   dating = each(Dating.all)
@@ -233,7 +226,12 @@ test "a search skips records that are dated far from it as cheaply as those of a
       index.add("item {n}", [distant_date(dating, n), exactly("region", "Crete")])
     }
 
-    work.push(queries.map(query => work_to_find_one(index, query)))
+    for query in queries {
+      matches = index.search([query])
+      expect matches.certain.size + matches.possible.size == 1
+    }
+
+    work.push(queries.map(query => work_to_search(index, [query])))
   }
 
   expect work[1][0] - work[0][0] <= 2 * (work[1][1] - work[0][1])
