@@ -32,3 +32,18 @@ pub fn work_to_search(index: Index, query: [Condition]) -> Int {
   _ = index.search(query)
   work_so_far() - start
 }
+
+// A job that's 8 times as large may take 12 times the work. A quadratic one would take up to 64.
+pub fn expect_linear<E>(job: fn(Size) fails E) fails E {
+  start = work_so_far()
+  job(100)
+  small = work_so_far() - start
+  job(800)
+  large = work_so_far() - start - small
+  expect large <= 12 * small
+}
+
+pub fn names(count: Size) -> List<Text> { List.filled_by(count, n => "name {n}") }
+
+// No two are next to each other, so they don't join into one range.
+pub fn years(count: Size) -> List<Text> { List.filled_by(count, n => "{2 * n}") }

@@ -1,27 +1,12 @@
-// Checks that a job's work grows no faster than its input. The test runner counts the work, so the
-// machine's speed doesn't matter.
+// Checks that the work of changing records grows no faster than its input.
 
 import random
 import uncertain {
   Condition, Index, Range, at_least, at_most, between, exactly, in_ranges, none_of, one_of, outside,
   unknown,
 }
-import ./helpers { work_so_far, work_to_search }
-
-// A job that's 8 times as large may take 12 times the work. A quadratic one would take up to 64.
-fn expect_linear<E>(job: fn(Size) fails E) fails E {
-  start = work_so_far()
-  job(100)
-  small = work_so_far() - start
-  job(800)
-  large = work_so_far() - start - small
-  expect large <= 12 * small
-}
-
-fn names(count: Size) -> List<Text> { List.filled_by(count, n => "name {n}") }
-
-// No two are next to each other, so they don't join into one range.
-fn years(count: Size) -> List<Text> { List.filled_by(count, n => "{2 * n}") }
+import ./helpers { expect_linear, names, work_so_far, years }
+import ./large { Bulk, Clue, large_record, nth_clue }
 
 test "ruling out a vocabulary one value at a time takes linear work" {
   expect_linear(size => {
@@ -31,51 +16,6 @@ test "ruling out a vocabulary one value at a time takes linear work" {
     for maker in makers[1..] { index.narrow("pot", [none_of("maker", [maker])]) }
     expect index.search([exactly("maker", makers[0])]).certain == ["pot"]
   })
-}
-
-// The ways that a record can be large.
-type Bulk = options | ruled_out | fields | numbers | wide_range | many_ranges | holes
-
-fn large_record(bulk: Bulk, size: Size) -> List<Condition> {
-  match bulk {
-    :options => [one_of("maker", names(size))]
-    :ruled_out => [none_of("maker", names(size))]
-    :fields => names(size).map(field => one_of(field, ["yes", "no"]))
-    :numbers => [one_of("maker", years(3 * size))]
-    :wide_range => [at_least("maker", 0)]
-    :many_ranges => [
-      in_ranges("maker", List.filled_by(size, n => Range { low: 4 * n, high: 4 * n + 2 })),
-    ]
-    :holes => [
-      none_of("maker", names(size)),
-      outside("maker", -9, -1),
-      none_of("maker", years(size)),
-    ]
-  }
-}
-
-// The kinds of short evidence that leave a large record large.
-type Clue =
-  | rule_out
-  | rule_out_again
-  | rule_out_unlisted
-  | nothing_new
-  | other_field
-  | impossible
-  | rule_out_number
-  | rule_out_range
-
-fn nth_clue(clue: Clue, n: Int) -> Condition {
-  match clue {
-    :rule_out => none_of("maker", ["name {n}"])
-    :rule_out_again => none_of("maker", ["name 1"])
-    :rule_out_unlisted => none_of("maker", ["stranger {n}"])
-    :nothing_new => unknown("maker")
-    :other_field => exactly("name {n}", "yes")
-    :impossible => one_of("maker", [])
-    :rule_out_number => none_of("maker", ["{2 * n + 1}"])
-    :rule_out_range => outside("maker", 2 * n, 2 * n + 1)
-  }
 }
 
 test "any run of short evidence about any large record takes linear work" {
@@ -90,9 +30,9 @@ test "any run of short evidence about any large record takes linear work" {
   })
 }
 
-type Call = add | narrow | search
+type Call = add | narrow
 
-test "any call with a long list of conditions takes linear work" {
+test "adding or narrowing by a long list of conditions takes linear work" {
   bulk = each(Bulk.all)
   clue = each(Clue.all)
   call = each(Call.all)
@@ -103,7 +43,6 @@ test "any call with a long list of conditions takes linear work" {
     match call {
       :add => index.add("urn", conditions) catch _ { expect clue == :impossible }
       :narrow => index.narrow("pot", conditions) catch _ { expect clue == :impossible }
-      :search => _ = index.search(conditions)
     }
   })
 }
@@ -156,17 +95,6 @@ test "a large record doesn't slow down changes to the others, wherever it is" {
   })
 }
 
-test "removed records don't slow down a search" {
-  query = [each(exactly("maker", "Exekias"), none_of("maker", ["Exekias"]))]
-  expect_linear(size => {
-    var index = Index.new()
-    for id in names(size) { index.add(id, [exactly("maker", id)]) }
-    index.add("pot", [])
-    for id in names(size) { index.remove(id) }
-    for _ in 0..size { expect index.search(query).possible.size == 1 }
-  })
-}
-
 test "raising a field's lowest number a little at a time takes linear work" {
   bulk = each(Bulk.numbers, :wide_range, :many_ranges, :holes)
   expect_linear(size => {
@@ -200,60 +128,6 @@ test "a range's work doesn't depend on its width" {
   })
 
   expect work[1] <= 2 * work[0]
-}
-
-// The ways that a record can be dated well before the year 0.
-type Dating = year | span | before | either_side
-
-fn distant_date(dating: Dating, n: Int) -> Condition {
-  match dating {
-    :year => exactly("date", "{-100 - n % 1000}")
-    :span => between("date", -100_000 - n, -100 - n)
-    :before => at_most("date", -100 - n)
-    :either_side =>
-      in_ranges("date", [Range { low: -200 - n, high: -100 }, Range { low: 100, high: 200 + n }])
-  }
-}
-
-// A search by date makes about 100 lookups however few records there are, so this compares growth.
-test "a search skips records that are dated far from it as cheaply as those of another region" {
-  dating = each(Dating.all)
-  queries = [each(exactly("date", "5"), between("date", -50, 50)), exactly("region", "Attica")]
-  var index = Index.new(), work = List<List<Int>>()
-  index.add("cup", [between("date", 0, 10), exactly("region", "Attica")])
-  for count in [1000, 10_000] {
-    for n in index.size()..count {
-      index.add("item {n}", [distant_date(dating, n), exactly("region", "Crete")])
-    }
-
-    for query in queries {
-      matches = index.search([query])
-      expect matches.certain.size + matches.possible.size == 1
-    }
-
-    work.push(queries.map(query => work_to_search(index, [query])))
-  }
-
-  expect work[1][0] - work[0][0] <= 2 * (work[1][1] - work[0][1])
-}
-
-test "searching many ranged records with a long list takes linear work" {
-  is_ruled_out = each(false, true)
-  expect_linear(size => {
-    var index = Index.new()
-    for id in names(size) { index.add(id, [at_least("date", 0)]) }
-    query = if is_ruled_out { none_of("date", years(size)) } else { one_of("date", years(size)) }
-    expect index.search([query]).possible.size == size
-  })
-}
-
-test "a record with many values ruled out doesn't slow down a search by range" {
-  query = [each(between("date", -50, 50), outside("date", -50, 50), at_least("date", 0))]
-  expect_linear(size => {
-    var index = Index.new()
-    index.add("pot", [none_of("date", years(size) + names(size))])
-    for _ in 0..size { expect index.search(query).possible.size == 1 }
-  })
 }
 
 test "filling in takes no more work than narrowing each record and sorting the ids" {
