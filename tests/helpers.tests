@@ -1,7 +1,7 @@
 // Helpers that the tests share.
 
 import runtime
-import uncertain { Condition, Index, Range }
+import uncertain { Condition, Index, Range, exactly, one_of, unknown }
 
 pub fn range(low: Int, high: Int) -> Range { Range { low, high } }
 
@@ -47,3 +47,11 @@ pub fn names(count: Size) -> List<Text> { List.filled_by(count, n => "name {n}")
 
 // No two are next to each other, so they don't join into one range.
 pub fn years(count: Size) -> List<Text> { List.filled_by(count, n => "{2 * n}") }
+
+pub fn museum() -> Index {
+  var index = Index.new()
+  index.add("pot", [one_of("region", ["Attica", "Corinth"]), unknown("material")])
+  index.add("helmet", [exactly("region", "Corinth"), exactly("material", "bronze")])
+  index.add("cup", [exactly("region", "Attica"), exactly("material", "clay")])
+  index
+}

@@ -1,7 +1,36 @@
 // Examples of a search's answers, as a user of the package sees them.
 
-import uncertain { Index, between, exactly, none_of, one_of, outside }
-import ./helpers { found }
+import uncertain { Index, Matches, PossibleMatch, between, exactly, none_of, one_of, outside }
+import ./helpers { found, museum }
+
+test "a possible match is decided as evidence arrives" {
+  var index = museum()
+  attic_clay = [exactly("region", "Attica"), exactly("material", "clay")]
+  expect index.search(attic_clay) == Matches {
+    certain: ["cup"],
+    possible: [PossibleMatch { id: "pot", unsettled: ["region", "material"] }],
+  }
+
+  index.narrow("pot", [exactly("material", "clay")])
+  expect index.search(attic_clay).possible == [PossibleMatch { id: "pot", unsettled: ["region"] }]
+
+  index.narrow("pot", [none_of("region", ["Corinth"])])
+  expect index.search(attic_clay) == Matches { certain: ["cup", "pot"], possible: [] }
+  expect index.search([exactly("region", "Corinth")])
+    == Matches { certain: ["helmet"], possible: [] }
+}
+
+expect museum().search([]) == Matches { certain: ["cup", "helmet", "pot"], possible: [] }
+expect museum().search([one_of("material", [])]) == Matches { certain: [], possible: [] }
+expect museum().search([exactly("maker", "Exekias")]).possible.size == 3
+expect Index.new().search([exactly("region", "Attica")]) == Matches { certain: [], possible: [] }
+
+test "empty text is an id, a field and a value like any other" {
+  var index = Index.new()
+  index.add("", [exactly("", "")])
+  expect index.search([exactly("", "")]) == Matches { certain: [""], possible: [] }
+  expect index.search([exactly("", " ")]) == Matches { certain: [], possible: [] }
+}
 
 test "a range still decides the matches of a search by inventory number" {
   var index = Index.new()
