@@ -1,7 +1,7 @@
 // Checks that a range whose ends are swapped is refused, wherever it's given.
 
 import uncertain {
-  BackwardRange, Index, NoOptionsLeft, Range, at_least, between, in_ranges, outside,
+  BackwardRange, Index, NoOptionsLeft, Range, at_least, between, in_ranges, one_of, outside,
 }
 import ./helpers { found, range }
 
@@ -56,4 +56,15 @@ test "an empty list of ranges acts as an empty list of values" {
   }
 
   expect index.size() == 0
+}
+
+test "a backward range is refused ahead of a wrong id or an empty field" {
+  var index = Index.new()
+  index.add("pot", [])
+
+  refusal = "field date has a backward range, from 9 down to 8"
+  nothing = one_of("material", [])
+  expect refusal_of(() => index.add("pot", [nothing, between("date", 9, 8)])) == refusal
+  expect refusal_of(() => index.narrow("urn", [outside("date", 9, 8)])) == refusal
+  expect index.ids() == ["pot"] and index.get("pot") == []
 }

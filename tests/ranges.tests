@@ -144,3 +144,15 @@ test "ruling out each number of a range rules out the range" {
   expect found(index, [others, none_of("date", ["modern"])]) == "lamp, urn (date)"
   expect found(index, [others, none_of("date", ["late"])]) == "lamp (date), urn (date)"
 }
+
+test "a range that rules nothing out touches a known field, but not an unknown one" {
+  every_value = try Ranged.of([range(lowest, highest)], :none_of(Set()))
+  var index = Index.new()
+  index.add("coin", [exactly("date", "150")])
+  index.narrow("coin", [
+    Condition { field: "date", values: :ranged(every_value) },
+    Condition { field: "weight", values: :ranged(every_value) },
+  ])
+
+  expect index.get("coin") == [between("date", 150, 150)]
+}

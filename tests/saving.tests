@@ -66,6 +66,19 @@ test "a saved record loads, unless it has a backward range" {
   expect Ranged.of([Range { low: -400, high: -701 }], :one_of(Set())) is none
 }
 
+const half_quoted = `{"facts":[{"field":"date","values":{"ranged":{"ranges":[{"low":"-600","high":-450}],"other_text":{"one_of":[]}}}}]}`
+
+test "a range with just one end in quotes loads, and is saved with both in quotes" {
+  facts = pot_with(json.decode<Saved>(half_quoted).facts)
+  expect facts == [between("date", -600, -450)]
+  expect json.encode(Saved { facts }) == half_quoted.replace("-450", `"-450"`)
+}
+
+test "a quoted end is refused unless it's a number that keeps the range forward" {
+  low = each("-400", "early", "", "-600.5", "-9223372036854775809")
+  expect json.decode<Saved>(half_quoted.replace("-600", low)) fails json.Error(_)
+}
+
 const old_bytes = "81ac8ca202e5057c784464617465c1ea9c82c5571468c14ca260a102d02520843fffffffffffffff7f39bc02416ec1ea9c82c5571468c161a560a202d02520843fffffffffffffff7f000b1fffffffffffffff7f"
 
 test "ranges are saved as bytes just as they used to be" {
