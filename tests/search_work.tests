@@ -66,6 +66,34 @@ test "however a query rules out the other records, it's as quick as naming the o
   }
 }
 
+// Each lookup here takes thousands of steps, so this fails if a budget doesn't grow with the
+// catalog.
+test "a narrow search of a large catalog takes a small part of the work of judging every record" {
+  set_time_limit(120s)
+  var index = Index.new()
+  for n in 0..150_000 {
+    low = -100 * (n % 1000)
+    index.add("find {n}", [
+      exactly("region", if n % 1000 == 7 { "Attica" } else { "Crete" }),
+      if n % 3 == 0 { between("date", low, low + 50) } else { exactly("date", "{low}") },
+    ])
+  }
+
+  // No record can be skipped for its maker, and there are no matches to sort.
+  judging_all = work_to_search(index, [one_of("maker", [])])
+  for condition in [
+    exactly("region", "Attica"),
+    none_of("region", ["Crete"]),
+    exactly("date", "-500"),
+    between("date", -2505, -2496),
+    outside("date", Int.min_value(), -1),
+  ] {
+    matches = index.search([condition])
+    expect matches.certain.size + matches.possible.size == 150
+    expect 10 * work_to_search(index, [condition]) <= judging_all
+  }
+}
+
 // Each field is stored in another way: as text or as a number, shared by many records or by none,
 // and as a list, a range or what's ruled out.
 fn varied_record(n: Int) -> List<Condition> {
