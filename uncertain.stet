@@ -11,6 +11,7 @@ import ./src/condition { accepts, are_in_order, first_mention }
 import ./src/description { Description }
 import ./src/number { number_of, spell }
 import ./src/other_text
+import ./src/planner { candidates }
 import ./src/postings { Postings }
 import ./src/query as queries { Query }
 import ./src/range_set
@@ -509,10 +510,10 @@ pub fn Index.search(self, conditions: [Condition]) -> Matches {
 
   // Judging every record would give the same answers, so only this would notice.
   claim Query.judge.calls.size
-    <= @postings.candidates(Query(conditions).wanted, @rows.in_use).list().size
+    <= candidates(@postings, Query(conditions).wanted, @rows.in_use).list().size
 
   var query = Query(conditions)
-  rows = @postings.candidates(query.wanted, @rows.in_use).list()
+  rows = candidates(@postings, query.wanted, @rows.in_use).list()
   var matches = Matches { certain: [], possible: [] }
   spec asked = query
   for at, row in rows {
