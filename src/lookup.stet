@@ -10,16 +10,18 @@ import ./row_set { RowSet }
 import ./values { Values }
 
 // Returns the listed rows that have no acceptable option, or none if that takes too many steps.
-pub fn look_up(column: Column, acceptable: Values, steps: Int) -> RowSet? {
+pub fn find_rows_to_skip(column: Column, acceptable: Values, steps: Int) -> RowSet? {
   claim if result is some(missing) {
     every row: Size { missing.has(row) == column.misses(row, acceptable) }
   }
 
   var budget = Budget(steps)
-  rows_missing(column, acceptable, edit budget) catch _ { none }
+  rows_with_no_option_in(column, acceptable, edit budget) catch _ { none }
 }
 
-fn rows_missing(column: Column, acceptable: Values, edit budget: Budget) -> RowSet {
+// It starts from the rows that list no acceptable value, and spares those that have an acceptable
+// number in a range.
+fn rows_with_no_option_in(column: Column, acceptable: Values, edit budget: Budget) -> RowSet {
   claim if succeeds {
     every row: Size { result.has(row) == column.misses(row, acceptable) }
   }
@@ -27,18 +29,18 @@ fn rows_missing(column: Column, acceptable: Values, edit budget: Budget) -> RowS
   budget.spend(column.listed.steps())
   if not column.ranges.is_empty() { budget.spend(steps_to_search_ranges) }
   var rows = match acceptable {
-    :one_of(values) => rows_without(column, values, edit budget)
-    :none_of(values) => rows_with_only(column, values, edit budget)
-    :ranged(ranged) => rows_outside(column, ranged, edit budget)
+    :one_of(values) => rows_listing_nothing_in_set(column, values, edit budget)
+    :none_of(values) => rows_listing_nothing_beyond_set(column, values, edit budget)
+    :ranged(ranged) => rows_listing_nothing_in_ranged(column, ranged, edit budget)
   }
 
   if column.ranges.is_empty() { return rows }
 
-  spec unnamed = rows
+  spec listing_nothing = rows
   meeting = column.ranges.rows_meeting(acceptable.to_ranged().numbers, edit budget)
   for at, row in meeting {
     invariant every other: Size {
-      rows.has(other) == (unnamed.has(other) and not meeting[..at].has(other))
+      rows.has(other) == (listing_nothing.has(other) and not meeting[..at].has(other))
     }
 
     rows.remove(row)
@@ -48,7 +50,7 @@ fn rows_missing(column: Column, acceptable: Values, edit budget: Budget) -> RowS
 }
 
 // Returns the listed rows that name none of these values as an option.
-fn rows_without(column: Column, values: Set<Text>, edit budget: Budget) -> RowSet {
+fn rows_listing_nothing_in_set(column: Column, values: Set<Text>, edit budget: Budget) -> RowSet {
   claim if succeeds {
     every row: Size {
       result.has(row)
@@ -73,7 +75,11 @@ fn rows_without(column: Column, values: Set<Text>, edit budget: Budget) -> RowSe
 }
 
 // Returns the listed rows that name no other value than these as an option.
-fn rows_with_only(column: Column, values: Set<Text>, edit budget: Budget) -> RowSet {
+fn rows_listing_nothing_beyond_set(
+  column: Column,
+  values: Set<Text>,
+  edit budget: Budget,
+) -> RowSet {
   claim if succeeds {
     every row: Size {
       result.has(row)
@@ -100,7 +106,11 @@ fn rows_with_only(column: Column, values: Set<Text>, edit budget: Budget) -> Row
 }
 
 // Returns the listed rows that name no acceptable value as an option.
-fn rows_outside(column: Column, acceptable: Ranged, edit budget: Budget) -> RowSet {
+fn rows_listing_nothing_in_ranged(
+  column: Column,
+  acceptable: Ranged,
+  edit budget: Budget,
+) -> RowSet {
   claim if succeeds {
     every row: Size {
       result.has(row)
@@ -113,7 +123,7 @@ fn rows_outside(column: Column, acceptable: Ranged, edit budget: Budget) -> RowS
   ranges = acceptable.ranges()
   text = acceptable.other_text()
   var rows = if text is :one_of(values) {
-    rows_without(column, values, edit budget)
+    rows_listing_nothing_in_set(column, values, edit budget)
   } else {
     column.listed
   }

@@ -3,7 +3,7 @@
 
 import ./costs { steps_saved }
 import ./description { Description }
-import ./lookup { look_up }
+import ./lookup { find_rows_to_skip }
 import ./postings { Postings }
 import ./row_set { RowSet }
 import ./values { Values }
@@ -55,7 +55,11 @@ pub fn candidates(postings: Postings, wanted: Description, rows: RowSet) -> RowS
       // The last field has nothing to wait for.
       steps = if waiting.size == 1 { Int.max_value() } else { turn }
       spec before = left
-      if try_to_skip(postings, field, acceptable, steps, edit left) { waiting.swap_remove(field) }
+      match try_to_skip(postings, field, acceptable, steps, edit left) {
+        :skipped_all | :gave_up => waiting.swap_remove(field)
+        :needs_more_steps => {}
+      }
+
       proof stays_done(postings, before, left)
     }
 
@@ -65,48 +69,67 @@ pub fn candidates(postings: Postings, wanted: Description, rows: RowSet) -> RowS
   left
 }
 
-// Takes out the rows that miss this field, if they can be found in so many steps. It returns false
-// if that's worth trying again with more.
+// How one attempt to look up a field ended.
+type Attempt = skipped_all | gave_up | needs_more_steps
+
+// Takes out the rows that have no acceptable option in this field, if they can be found in so many
+// steps. It gives up once the lookup has cost as much as it could save.
 fn try_to_skip(
   postings: Postings,
   field: Str,
   acceptable: Values,
   steps: Int,
   edit rows: RowSet,
-) -> Bool {
+) -> Attempt {
   claim rows.is_within(old rows)
   claim every row: Size {
     not (old rows).has(row) or rows.has(row) or postings.misses(row, field, acceptable)
   }
 
-  claim if result {
-    is_done_with(postings, field, acceptable, rows)
-  } else {
-    steps < Int.max_value()
+  claim match result {
+    :skipped_all => has_none_to_skip(postings, field, acceptable, rows)
+    :gave_up => is_too_costly(postings, field, acceptable, rows)
+    :needs_more_steps => steps < Int.max_value()
   }
 
-  column = postings.columns.get(field) else return true
+  column = postings.columns.get(field) else return :skipped_all
   worth = steps_saved(column, rows, acceptable)
-  missing = look_up(column, acceptable, min(steps, worth)) else return steps >= worth
-  rows.remove_all(missing)
-  true
+  to_skip = find_rows_to_skip(column, acceptable, min(steps, worth)) else {
+    return if steps >= worth { :gave_up } else { :needs_more_steps }
+  }
+
+  rows.remove_all(to_skip)
+  :skipped_all
 }
 
-// Whether these rows have none that misses the field, or else looking it up takes more steps than
-// judging was reckoned to, for them and perhaps some others.
 pub spec fn is_done_with(
   postings: Postings,
   field: Text,
   acceptable: Values,
   rows: RowSet,
 ) -> Bool {
-  (every row: Size {
+  has_none_to_skip(postings, field, acceptable, rows)
+    or is_too_costly(postings, field, acceptable, rows)
+}
+
+spec fn has_none_to_skip(
+  postings: Postings,
+  field: Text,
+  acceptable: Values,
+  rows: RowSet,
+) -> Bool {
+  every row: Size {
     not (rows.has(row) and postings.misses(row, field, acceptable))
-  })
-    or (postings.columns.get(field) is some(column) and any judged: RowSet {
-      rows.is_within(judged)
-        and look_up(column, acceptable, steps_saved(column, judged, acceptable)) is none
-    })
+  }
+}
+
+// Whether looking the field up takes more steps than judging was reckoned to, for these rows and
+// perhaps some others.
+spec fn is_too_costly(postings: Postings, field: Text, acceptable: Values, rows: RowSet) -> Bool {
+  postings.columns.get(field) is some(column) and any judged: RowSet {
+    rows.is_within(judged)
+      and find_rows_to_skip(column, acceptable, steps_saved(column, judged, acceptable)) is none
+  }
 }
 
 proof fn stays_done(postings: Postings, before: RowSet, after: RowSet) {
