@@ -6,6 +6,7 @@ pub type RowSet { words: Map<Block, u64> }
   claim every _, word in @words { word != 0 }
   claim @words.get(last_block) is none or @words.get(last_block) == 1
 
+const rows_per_word = 64
 const last_block = 1 << 50  // Its only row is the largest Size.
 type Block = Int where 0 <= it <= last_block
 
@@ -23,10 +24,15 @@ pub fn RowSet.is_empty(self) -> Bool {
 }
 
 pub fn RowSet.size(self) -> Int {
+  claim 0 <= result <= @size_limit()
+
   var size = 0
   for _, word in @words { size += word.count_ones() }
   size
 }
+
+// Returns an upper limit on the size, without visiting the words.
+pub fn RowSet.size_limit(self) -> Int { rows_per_word * @steps() }
 
 // The steps that it takes to fetch the set, and copy it or remove its rows from another.
 pub fn RowSet.steps(self) -> Size { @words.size + 2 }

@@ -36,6 +36,12 @@ test "it behaves like a list of flags" (steps: List<Step>) {
   }
 }
 
+test "a large set counts all of its rows" {
+  var rows = RowSet.new()
+  for n in 0..1_000_000 { rows.add(3 * n) }
+  expect rows.size() == 1_000_000
+}
+
 expect range_set(126, 130).list() == [126, 127, 128, 129]
 expect range_set(0, 128).list().size == 128
 
