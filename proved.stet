@@ -16,7 +16,7 @@ pub fn search_around_narrowing(
   claim every id in result.0.certain { result.1.certain.has(id) }
 
   // An excluded record is never revived.
-  claim every id: Text { is_listed(result.0, id) or not is_listed(result.1, id) }
+  claim every id: Text { is_returned(result.0, id) or not is_returned(result.1, id) }
 
   before = index.search(query)
   for piece in evidence {
@@ -46,7 +46,7 @@ pub fn search_around_filling_in(
   claim every id in result.0.certain { result.1.certain.has(id) }
 
   // An excluded record is never revived.
-  claim every id: Text { is_listed(result.0, id) or not is_listed(result.1, id) }
+  claim every id: Text { is_returned(result.0, id) or not is_returned(result.1, id) }
 
   before = index.search(query)
   _ = index.fill_in(fact) catch _ {}
@@ -79,7 +79,7 @@ pub fn search_knowing_truth(
   claim if result.certain.has(id) { is_true_match }
 
   // A record that really matches is never left out.
-  claim if is_true_match { is_listed(result, id) }
+  claim if is_true_match { is_returned(result, id) }
 
   index.search(query)
 }
@@ -91,7 +91,7 @@ pub fn search_around_confirming(
   id: Text,
 ) -> (Matches, Matches) {
   // A possible match is never a false hope.
-  claim is_listed(result.0, id) == result.1.certain.has(id)
+  claim is_returned(result.0, id) == result.1.certain.has(id)
 
   before = index.search(query)
   index.narrow(id, query) catch _ {}
@@ -244,7 +244,7 @@ pub spec fn is_same_record(id: Text, ours: Index, theirs: Index) -> Bool {
   }
 }
 
-pub spec fn is_listed(matches: Matches, id: Text) -> Bool {
+pub spec fn is_returned(matches: Matches, id: Text) -> Bool {
   matches.certain.has(id) or matches.has_possible(id)
 }
 

@@ -29,7 +29,7 @@ test "good news confirms a possible match, but not an excluded record" {
   expect search_around_confirming(edit index, attic_clay(), "pot").1.certain == ["pot"]
 }
 
-test "settling the listed fields decides a match either way" {
+test "settling the unsettled fields decides a match either way" {
   var index = pots(), truth = Map<Text, Text>()
   truth["region"] = "Attica"
   truth["material"] = each("clay", "gold")

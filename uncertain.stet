@@ -17,7 +17,7 @@ import ./src/query as queries { Query }
 import ./src/range_set
 import ./src/ranged
 import ./src/rows { Rows }
-import ./src/values as value_sets { is_anything }
+import ./src/values as value_sets { is_unknown }
 
 // A set of values: `:one_of(set)`, `:none_of(set)` for every value but those, or `:ranged(ranged)`
 // once a range has touched it.
@@ -184,7 +184,7 @@ pub type Index {
   postings: Postings,
 }
   claim every _, record in @records { record.has_options() }
-  claim every _, record in @records { record.has_no_blanks() }
+  claim every _, record in @records { record.stores_no_unknown_field() }
   claim @rows.count == @records.size
   claim are_exact(@postings, @records, @rows)
 
@@ -262,7 +262,7 @@ pub fn Index.get(self, id: Str) -> List<Condition>? {
 
   // No field is listed twice, and none that's listed is unknown.
   claim if result is some(known) {
-    known.all_distinct(fact => fact.field) and every fact in known { not is_anything(fact.values) }
+    known.all_distinct(fact => fact.field) and every fact in known { not is_unknown(fact.values) }
   }
 
   (try @records.get(id)).fields.map((field, values) => Condition { field, values })
@@ -304,7 +304,7 @@ pub fn Index.add(edit self, id: Str, facts: [Condition]) fails DuplicateId | NoO
   if Description.of([]).conflict_with(record) is some(field) { fail NoOptionsLeft { id, field } }
 
   // This has to come after that check, since even an unknown field counts as a first mention.
-  record.drop_blanks()
+  record.drop_unknown_fields()
   row = @rows.push()
   @postings.add(row, record)
   proof others_stay_filed(old self, @postings, row)

@@ -5,13 +5,13 @@ import ./range_index { RangeIndex }
 import ./range_set { Range }
 import ./ranged { Ranged }
 import ./row_set { RowSet }
-import ./values { Values, anything }
+import ./values { Values, unknown_values }
 
-// `listed` has the rows whose options for this field are finite. They're in `holders` again under
-// each option that they name, and in `ranges` under each range. Other rows are always candidates,
-// so unknown fields cost nothing.
+// `closed` has the rows in which this field is closed. They're in `holders` again under each option
+// that they list, and in `ranges` under each range. A row in which it's open is never skipped, so
+// it needs no entry.
 pub type Column {
-  internal readonly listed: RowSet = RowSet(),
+  internal readonly closed: RowSet = RowSet(),
   internal readonly holders: Map<Text, RowSet> = Map(),
   internal readonly ranges: RangeIndex = RangeIndex(),
 
@@ -19,15 +19,15 @@ pub type Column {
   // would take twice as long to add a new one, even in a catalog that has no ranges.
   internal readonly numbers: List<Int?> = [],
 }
-  // So a column can be dropped once it lists no rows.
+  // So a column can be dropped once it has no closed rows.
   claim every row: Size {
     every value: Text {
-      not (@holders.get(value) is some(rows) and rows.has(row)) or @listed.has(row)
+      not (@holders.get(value) is some(rows) and rows.has(row)) or @closed.has(row)
     }
   }
 
   claim every row: Size {
-    every range: Range { not @ranges.has(row, range) or @listed.has(row) }
+    every range: Range { not @ranges.has(row, range) or @closed.has(row) }
   }
 
   // A value that no row has any more is dropped.
@@ -37,23 +37,23 @@ pub type Column {
 // `numbers` follows from `holders`, and only shows the order of its keys.
 Column is Equal {
   fn equals(self, other: Column) -> Bool {
-    @listed == other.listed and @holders == other.holders and @ranges == other.ranges
+    @closed == other.closed and @holders == other.holders and @ranges == other.ranges
   }
 }
 
 pub fn Column.new() -> Column {
-  claim every row: Size { result.files(row, anything) }
+  claim every row: Size { result.files(row, unknown_values) }
 
   Column {}
 }
 
 pub fn Column.add(edit self, row: Size, options: Values) {
-  proved require options.is_finite() and @files(row, anything)
+  proved require not options.is_open() and @files(row, unknown_values)
 
   claim @files(row, options)
   claim @is_same_except(row, old self)
 
-  @listed.add(row)
+  @closed.add(row)
   @add_options(row, options.named())
   if options is :ranged(ranged) { @refile(row, ranged.ranges(), ranged) }
 }
@@ -61,9 +61,9 @@ pub fn Column.add(edit self, row: Size, options: Values) {
 // Touches only the entries that change, since a field may have far more options than the limit
 // names.
 pub fn Column.restrict(edit self, row: Size, edit options: Values, limit: Values) {
-  proved require options.is_finite() and @files(row, options)
+  proved require not options.is_open() and @files(row, options)
 
-  claim options.is_common_part(old options, limit) and options.is_finite()
+  claim options.is_common_part(old options, limit) and not options.is_open()
   claim @files(row, options)
   claim @is_same_except(row, old self)
 
@@ -74,10 +74,10 @@ pub fn Column.restrict(edit self, row: Size, edit options: Values, limit: Values
     return @add(row, options)
   }
 
-  if limit.is_finite() {
-    @remove_options(row, options.named().difference(limit.named()))
-  } else {
+  if limit.is_open() {
     @remove_options(row, limit.named())
+  } else {
+    @remove_options(row, options.named().difference(limit.named()))
   }
 
   if edit options is :ranged(ranged) {
@@ -91,10 +91,10 @@ pub fn Column.restrict(edit self, row: Size, edit options: Values, limit: Values
 pub fn Column.remove(edit self, row: Size, options: Values) {
   proved require @files(row, options)
 
-  claim @files(row, anything)
+  claim @files(row, unknown_values)
   claim @is_same_except(row, old self)
 
-  if not options.is_finite() { return }
+  if options.is_open() { return }
   @remove_options(row, options.named())
   if options is :ranged(ranged) {
     ranges = ranged.ranges()
@@ -110,12 +110,12 @@ pub fn Column.remove(edit self, row: Size, options: Values) {
     }
   }
 
-  @listed.remove(row)
+  @closed.remove(row)
 }
 
 // Gives the row an entry for each of these ranges that's one of its options, and none for the rest.
 fn Column.refile(edit self, row: Size, changed: [Range], options: Ranged) {
-  proved require @listed.has(row)
+  proved require @closed.has(row)
 
   claim identical(self, Column { ..old self, ranges: @ranges })
   claim every other: Size {
@@ -139,9 +139,9 @@ fn Column.refile(edit self, row: Size, changed: [Range], options: Ranged) {
 }
 
 fn Column.add_options(edit self, row: Size, options: Set<Text>) {
-  proved require @listed.has(row)
+  proved require @closed.has(row)
 
-  claim identical(@listed, old @listed) and identical(@ranges, old @ranges)
+  claim identical(@closed, old @closed) and identical(@ranges, old @ranges)
   claim every other: Size {
     every value: Text {
       @holds(other, value)
@@ -167,7 +167,7 @@ fn Column.add_options(edit self, row: Size, options: Set<Text>) {
 
 // The row needn't have all of these, since evidence may rule out a value that it never had.
 fn Column.remove_options(edit self, row: Size, options: Set<Text>) {
-  claim identical(@listed, old @listed) and identical(@ranges, old @ranges)
+  claim identical(@closed, old @closed) and identical(@ranges, old @ranges)
   claim every other: Size {
     every value: Text {
       @holds(other, value)
@@ -206,7 +206,7 @@ pub spec fn Column.holds(self, row: Size, value: Text) -> Bool {
 }
 
 pub spec fn Column.files(self, row: Size, options: Values) -> Bool {
-  @listed.has(row) == options.is_finite()
+  @closed.has(row) != options.is_open()
     and (every value: Text { @holds(row, value) == options.lists(value) })
     and every range: Range { @ranges.has(row, range) == options.lists_range(range) }
 }
@@ -214,14 +214,14 @@ pub spec fn Column.files(self, row: Size, options: Values) -> Bool {
 pub spec fn Column.is_same_except(self, row: Size, before: Column) -> Bool {
   every other: Size {
     other == row
-      or (@listed.has(other) == before.listed.has(other)
+      or (@closed.has(other) == before.closed.has(other)
         and (every value: Text { @holds(other, value) == before.holds(other, value) })
         and every range: Range { @ranges.has(other, range) == before.ranges.has(other, range) })
   }
 }
 
 pub spec fn Column.misses(self, row: Size, acceptable: Values) -> Bool {
-  @listed.has(row)
+  @closed.has(row)
     and (every value: Text { not (@holds(row, value) and acceptable.allows(value)) })
     and every number: Int {
       not (@ranges.covers(row, number) and acceptable.allows(spell(number)))

@@ -49,7 +49,7 @@ fn most_rows_with(column: Column, values: Set<Text>) -> Int {
 
   var most = 0
   for value in values {
-    if not column.ranges.is_empty() and to_number(value) is not none { return column.listed.size() }
+    if not column.ranges.is_empty() and to_number(value) is not none { return column.closed.size() }
     if column.holders.get(value) is some(rows) { most = most.saturating_add(rows.size_limit()) }
   }
 
@@ -59,7 +59,7 @@ fn most_rows_with(column: Column, values: Set<Text>) -> Int {
 // Estimates how many of a record's listed options judging it reads. That may be all of them, unless
 // the query just rules values out.
 fn options_to_read(column: Column, acceptable: Values) -> Int {
-  if acceptable is :none_of(_) { 0 } else { column.holders.size / max(column.listed.size(), 1) }
+  if acceptable is :none_of(_) { 0 } else { column.holders.size / max(column.closed.size(), 1) }
 }
 
 spec fn is_enough_to_judge(steps: Int, count: Int) -> Bool {
@@ -68,7 +68,7 @@ spec fn is_enough_to_judge(steps: Int, count: Int) -> Bool {
 
 // Ranges aren't counted by number, so any row might have a number in one.
 spec fn rows_that_may_hold(column: Column, value: Text) -> Int {
-  if not column.ranges.is_empty() and number_of(value) is not none { return column.listed.size() }
+  if not column.ranges.is_empty() and number_of(value) is not none { return column.closed.size() }
   holders = column.holders.get(value) else return 0
-  min(holders.size(), column.listed.size())
+  min(holders.size(), column.closed.size())
 }

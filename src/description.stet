@@ -1,9 +1,9 @@
 // A set of values for each field. It's the working form of records, evidence and queries alike.
 
 import ./condition { Condition, accepts, are_in_order, first_mention }
-import ./values { Values, anything, is_anything }
+import ./values { Values, unknown_values, is_unknown }
 
-// The fields are in order of their first mention, and one that has no entry may hold anything.
+// The fields are in order of their first mention, and one that has no entry is unknown.
 pub type Description { pub readonly fields: Map<Text, Values> }
 
 // Combines the conditions on each field. Judging them one by one would be wrong, since two
@@ -26,15 +26,15 @@ pub fn Description.of(conditions: [Condition]) -> Description {
   description
 }
 
-pub fn Description.get(self, field: Str) -> read Values { @fields.get(field) else anything }
+pub fn Description.get(self, field: Str) -> read Values { @fields.get(field) else unknown_values }
 
 // Whether the field has no list or ranges of options, and so may hold a value that nobody has
 // named.
-pub fn Description.is_open(self, field: Str) -> Bool { not @get(field).is_finite() }
+pub fn Description.is_open(self, field: Str) -> Bool { @get(field).is_open() }
 
 // Returns a field's values, to be changed in place.
 pub fn Description.entry(edit self, field: Str) -> edit Values {
-  @fields.get_or_insert(field, anything)
+  @fields.get_or_insert(field, unknown_values)
 }
 
 // Keeps only those of a field's values that are also in the given set.
@@ -68,9 +68,9 @@ pub fn Description.relist(edit self, field: Str, listed: Set<Text>) {
   }
 }
 
-// Drops the entries of the fields that may hold anything, and gives back their room.
-pub fn Description.drop_blanks(edit self) {
-  claim @has_no_blanks()
+// Drops the entries of the unknown fields, and gives back their room.
+pub fn Description.drop_unknown_fields(edit self) {
+  claim @stores_no_unknown_field()
   claim every field: Text {
     every value: Text? {
       @get(field).allows(value) == (old self).get(field).allows(value)
@@ -78,7 +78,7 @@ pub fn Description.drop_blanks(edit self) {
   }
 
   size_before = @fields.size
-  @fields.retain((_, values) => not is_anything(values))
+  @fields.retain((_, values) => not is_unknown(values))
   if @fields.size < size_before { @fields.shrink_to_fit() }
 }
 
@@ -122,8 +122,8 @@ pub spec fn Description.has_options(self) -> Bool {
 }
 
 // Whether each field that has an entry rules something out, as a stored record's do.
-pub spec fn Description.has_no_blanks(self) -> Bool {
-  every _, values in @fields { not is_anything(values) }
+pub spec fn Description.stores_no_unknown_field(self) -> Bool {
+  every _, values in @fields { not is_unknown(values) }
 }
 
 // Whether the field has an option that the conditions accept.

@@ -10,7 +10,7 @@ test "conditions on the same field are intersected" {
 
   expect pot.get("region") == :one_of(Set.of(["Attica", "Corinth"]))
   expect pot.get("material") == :none_of(Set.of(["gold", "iron"]))
-  expect pot.get("maker") == anything
+  expect pot.get("maker") == unknown_values
 }
 
 test "calling a field unknown is the same as leaving it out" {

@@ -9,7 +9,7 @@ import ./ranged { Ranged }
 import ./row_set { RowSet }
 import ./values { Values }
 
-// Returns the listed rows that have no acceptable option, or none if that takes too many steps.
+// Returns the closed rows that have no acceptable option, or none if that takes too many steps.
 pub fn find_rows_to_skip(column: Column, acceptable: Values, steps: Int) -> RowSet? {
   claim if result is some(missing) {
     every row: Size { missing.has(row) == column.misses(row, acceptable) }
@@ -26,7 +26,7 @@ fn rows_with_no_option_in(column: Column, acceptable: Values, edit budget: Budge
     every row: Size { result.has(row) == column.misses(row, acceptable) }
   }
 
-  budget.spend(column.listed.steps())
+  budget.spend(column.closed.steps())
   if not column.ranges.is_empty() { budget.spend(steps_to_search_ranges) }
   var rows = match acceptable {
     :one_of(values) => rows_listing_nothing_in_set(column, values, edit budget)
@@ -49,20 +49,20 @@ fn rows_with_no_option_in(column: Column, acceptable: Values, edit budget: Budge
   rows
 }
 
-// Returns the listed rows that name none of these values as an option.
+// Returns the closed rows that list none of these values.
 fn rows_listing_nothing_in_set(column: Column, values: Set<Text>, edit budget: Budget) -> RowSet {
   claim if succeeds {
     every row: Size {
       result.has(row)
-        == (column.listed.has(row) and every value in values { not column.holds(row, value) })
+        == (column.closed.has(row) and every value in values { not column.holds(row, value) })
     }
   }
 
-  var rows = column.listed
+  var rows = column.closed
   for value in values {
     invariant every row: Size {
       rows.has(row)
-        == (column.listed.has(row)
+        == (column.closed.has(row)
           and every done in values { _rest.has(done) or not column.holds(row, done) })
     }
 
@@ -74,7 +74,7 @@ fn rows_listing_nothing_in_set(column: Column, values: Set<Text>, edit budget: B
   rows
 }
 
-// Returns the listed rows that name no other value than these as an option.
+// Returns the closed rows that list no other value than these.
 fn rows_listing_nothing_beyond_set(
   column: Column,
   values: Set<Text>,
@@ -83,16 +83,16 @@ fn rows_listing_nothing_beyond_set(
   claim if succeeds {
     every row: Size {
       result.has(row)
-        == (column.listed.has(row)
+        == (column.closed.has(row)
           and every value: Text { values.has(value) or not column.holds(row, value) })
     }
   }
 
-  var rows = column.listed
+  var rows = column.closed
   for option, holders in column.holders {
     invariant every row: Size {
       rows.has(row)
-        == (column.listed.has(row) and every done: Text {
+        == (column.closed.has(row) and every done: Text {
           _rest.has(done) or values.has(done) or not column.holds(row, done)
         })
     }
@@ -105,7 +105,7 @@ fn rows_listing_nothing_beyond_set(
   rows
 }
 
-// Returns the listed rows that name no acceptable value as an option.
+// Returns the closed rows that list no acceptable value.
 fn rows_listing_nothing_in_ranged(
   column: Column,
   acceptable: Ranged,
@@ -114,7 +114,7 @@ fn rows_listing_nothing_in_ranged(
   claim if succeeds {
     every row: Size {
       result.has(row)
-        == (column.listed.has(row)
+        == (column.closed.has(row)
           and every value: Text { not (column.holds(row, value) and acceptable.allows(value)) })
     }
   }
@@ -125,7 +125,7 @@ fn rows_listing_nothing_in_ranged(
   var rows = if text is :one_of(values) {
     rows_listing_nothing_in_set(column, values, edit budget)
   } else {
-    column.listed
+    column.closed
   }
 
   spec start = rows

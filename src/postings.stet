@@ -4,15 +4,15 @@
 import ./column { Column }
 import ./description { Description }
 import ./range_set { Range }
-import ./values { Values, anything, is_anything }
+import ./values { Values, unknown_values, is_unknown }
 
 pub type Postings { internal readonly columns: Map<Text, Column> }
-  // A field that no row lists any more is dropped.
-  claim every _, column in @columns { not column.listed.is_empty() }
+  // A field that's no longer closed in any row is dropped.
+  claim every _, column in @columns { not column.closed.is_empty() }
 
 pub fn Postings.new() -> Postings {
   claim every row: Size {
-    every field: Text { result.files(row, field, anything) }
+    every field: Text { result.files(row, field, unknown_values) }
   }
 
   Postings { columns: Map() }
@@ -27,7 +27,7 @@ pub fn Postings.add(edit self, row: Size, record: Description) {
 
   for name, values in record.fields {
     invariant every field: Text {
-      @files(row, field, if _rest.has(field) { anything } else { record.get(field) })
+      @files(row, field, if _rest.has(field) { unknown_values } else { record.get(field) })
     }
 
     invariant @is_same_except(row, old self)
@@ -37,19 +37,19 @@ pub fn Postings.add(edit self, row: Size, record: Description) {
 }
 
 fn Postings.file(edit self, row: Size, field: Str, options: Values) {
-  proved require @files(row, field, anything)
+  proved require @files(row, field, unknown_values)
 
   claim @files(row, field, options)
   claim @is_same_except_at(row, field, old self)
 
-  if options.is_finite() { @columns.get_or_insert(field, Column()).add(row, options) }
+  if not options.is_open() { @columns.get_or_insert(field, Column()).add(row, options) }
 }
 
 // Drops the options that the limits rule out, from a row's record and from its entries.
 pub fn Postings.narrow(edit self, row: Size, edit record: Description, limits: Description) {
-  proved require @files_record(row, record) and record.has_no_blanks()
+  proved require @files_record(row, record) and record.stores_no_unknown_field()
 
-  claim record.has_no_blanks()
+  claim record.stores_no_unknown_field()
   claim every field: Text {
     every value: Text? {
       record.get(field).allows(value)
@@ -73,10 +73,10 @@ pub fn Postings.narrow(edit self, row: Size, edit record: Description, limits: D
       }
     }
 
-    invariant @files_record(row, record) and record.has_no_blanks()
+    invariant @files_record(row, record) and record.stores_no_unknown_field()
     invariant @is_same_except(row, old self)
 
-    if is_anything(limit) and not record.fields.has(name) { continue }
+    if is_unknown(limit) and not record.fields.has(name) { continue }
     @restrict(row, name, edit record.entry(name), limit)
   }
 }
@@ -88,12 +88,12 @@ fn Postings.restrict(edit self, row: Size, field: Str, edit options: Values, lim
   claim @files(row, field, options)
   claim @is_same_except_at(row, field, old self)
 
-  if options.is_finite() {
-    edit column = @columns.get(field) else never
-    column.restrict(row, edit options, limit)
-  } else {
+  if options.is_open() {
     options.restrict(limit)
     @file(row, field, options)
+  } else {
+    edit column = @columns.get(field) else never
+    column.restrict(row, edit options, limit)
   }
 }
 
@@ -106,19 +106,19 @@ pub fn Postings.remove(edit self, row: Size, record: Description) {
 
   for name, values in record.fields {
     invariant every field: Text {
-      @files(row, field, if _rest.has(field) { record.get(field) } else { anything })
+      @files(row, field, if _rest.has(field) { record.get(field) } else { unknown_values })
     }
 
     invariant @is_same_except(row, old self)
 
     edit column = @columns.get(name) else continue
     column.remove(row, values)
-    if column.listed.is_empty() { @columns.swap_remove(name) }
+    if column.closed.is_empty() { @columns.swap_remove(name) }
   }
 }
 
-pub spec fn Postings.lists(self, row: Size, field: Text) -> Bool {
-  @columns.get(field) is some(column) and column.listed.has(row)
+pub spec fn Postings.is_closed(self, row: Size, field: Text) -> Bool {
+  @columns.get(field) is some(column) and column.closed.has(row)
 }
 
 pub spec fn Postings.holds(self, row: Size, field: Text, value: Text) -> Bool {
@@ -131,7 +131,7 @@ pub spec fn Postings.holds_range(self, row: Size, field: Text, range: Range) -> 
 
 // Whether the row's field has just the entries that it should if these are its options.
 pub spec fn Postings.files(self, row: Size, field: Text, options: Values) -> Bool {
-  @lists(row, field) == options.is_finite()
+  @is_closed(row, field) != options.is_open()
     and (every value: Text { @holds(row, field, value) == options.lists(value) })
     and every range: Range {
       @holds_range(row, field, range) == options.lists_range(range)
@@ -144,7 +144,7 @@ pub spec fn Postings.files_record(self, row: Size, record: Description) -> Bool 
 
 // Whether the row's field has the entries that it had before.
 pub spec fn Postings.is_same_at(self, row: Size, field: Text, before: Postings) -> Bool {
-  @lists(row, field) == before.lists(row, field)
+  @is_closed(row, field) == before.is_closed(row, field)
     and (every value: Text { @holds(row, field, value) == before.holds(row, field, value) })
     and every range: Range {
       @holds_range(row, field, range) == before.holds_range(row, field, range)
@@ -159,7 +159,7 @@ spec fn Postings.is_same_except_at(self, row: Size, field: Text, before: Posting
   }
 }
 
-// Whether the row's options are finite, and none is acceptable.
+// Whether the row's field is closed, and has no acceptable option.
 pub spec fn Postings.misses(self, row: Size, field: Text, acceptable: Values) -> Bool {
   @columns.get(field) is some(column) and column.misses(row, acceptable)
 }
@@ -176,5 +176,5 @@ pub spec fn Postings.is_same_except(self, row: Size, before: Postings) -> Bool {
 }
 
 pub spec fn Postings.says_nothing_of(self, row: Size) -> Bool {
-  every field: Text { @files(row, field, anything) }
+  every field: Text { @files(row, field, unknown_values) }
 }

@@ -14,7 +14,7 @@ test "a match is certain when every option is acceptable" {
   expect judge_pot([]) == :certain
 }
 
-test "a possible match lists just its open fields, in the query's order" {
+test "a possible match lists just its unsettled fields, in the query's order" {
   expect judge_pot([
     exactly("maker", "Exekias"),
     none_of("material", ["gold"]),

@@ -10,7 +10,7 @@ import ./ranged { Ranged, lies_in }
 pub type Values = one_of(Set<Text>) | none_of(Set<Text>) | ranged(Ranged)
 
 // What an unknown field may hold.
-pub const anything: Values = :none_of(Set())
+pub const unknown_values: Values = :none_of(Set())
 
 // The numbers in any of these ranges, and nothing else.
 pub fn inside(ranges: [Range]) -> Values {
@@ -40,14 +40,15 @@ pub spec fn Values.allows(self, value: Text?) -> Bool {
   }
 }
 
-// Whether the set has only the values and ranges that it lists, and so no unnamed value.
-internal fn Values.is_finite(self) -> Bool {
-  claim result == not @allows(none)
+// A set is open if it has values that nobody has named. Otherwise it's closed, and has only the
+// values that it lists one by one and the numbers in its ranges.
+internal fn Values.is_open(self) -> Bool {
+  claim result == @allows(none)
 
   match self {
-    :one_of(_) => true
-    :none_of(_) => false
-    :ranged(ranged) => ranged.other_text() is :one_of(_)
+    :one_of(_) => false
+    :none_of(_) => true
+    :ranged(ranged) => ranged.other_text() is :none_of(_)
   }
 }
 
@@ -59,12 +60,12 @@ internal fn Values.named(self) -> read Set<Text> {
   }
 }
 
-// Whether the set is finite, and names this as one of its options.
-pub spec fn Values.lists(self, value: Text) -> Bool { @is_finite() and @named().has(value) }
+// Whether the set is closed, and names this as one of its options.
+pub spec fn Values.lists(self, value: Text) -> Bool { not @is_open() and @named().has(value) }
 
-// Whether the set is finite, and this is one of its ranges.
+// Whether the set is closed, and this is one of its ranges.
 pub spec fn Values.lists_range(self, range: Range) -> Bool {
-  @is_finite() and self is :ranged(ranged) and ranged.numbers.has_range(range)
+  not @is_open() and self is :ranged(ranged) and ranged.numbers.has_range(range)
 }
 
 // Whether the set has just the values that are in both of these.
@@ -89,10 +90,11 @@ pub fn Values.has(self, value: Str) -> Bool {
   }
 }
 
-pub fn is_anything(values: Values) -> Bool {
+// Whether the set rules nothing out, however it's written.
+pub fn is_unknown(values: Values) -> Bool {
   claim result == every value: Text? { values.allows(value) }
 
-  anything.is_within(values)
+  unknown_values.is_within(values)
 }
 
 // Returns the lowest and the highest value, if there are some and all are numbers.

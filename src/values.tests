@@ -6,7 +6,7 @@ fn small_sets() -> List<Values> {
 
 const universe: List<Text> = ["a", "b", "other"]
 
-expect universe.all(value => anything.has(value))
+expect universe.all(value => unknown_values.has(value))
 expect universe.filter(value => Values.one_of(Set.of(["a"])).has(value)) == ["a"]
 expect universe.filter(value => Values.none_of(Set.of(["a"])).has(value)) == ["b", "other"]
 

@@ -1,5 +1,5 @@
 // Checks that a record gives back the memory of the options that it loses, and takes none for
-// fields that may hold anything.
+// unknown fields.
 
 import tasks
 import uncertain {
@@ -72,10 +72,10 @@ test "a field that a range has touched keeps no room for the text that it lost" 
   })
 }
 
-// The ways to say that a field may hold anything.
-type Blank = unknown | nothing_ruled_out | every_number_and_text
+// The ways to say that a field is unknown.
+type UnknownAs = unknown | nothing_ruled_out | every_number_and_text
 
-fn blank(kind: Blank, field: Str) -> Condition {
+fn unknown_as(kind: UnknownAs, field: Str) -> Condition {
   match kind {
     :unknown => unknown(field)
     :nothing_ruled_out => none_of(field, [])
@@ -89,16 +89,16 @@ fn blank(kind: Blank, field: Str) -> Condition {
   }
 }
 
-test "blank cells take no memory, as facts, as evidence or when they're filled in" {
-  kind = each(Blank.all)
-  blanks = List.filled_by(100, n => blank(kind, "column {n}"))
+test "unknown fields take no memory, as facts, as evidence or when they're filled in" {
+  kind = each(UnknownAs.all)
+  unknowns = List.filled_by(100, n => unknown_as(kind, "column {n}"))
   known = [exactly("maker", makers[0])]
-  expect_to_fit((index, id) => index.add(id, known + blanks))
+  expect_to_fit((index, id) => index.add(id, known + unknowns))
   expect_to_fit((index, id) => {
     index.add(id, known)
-    index.narrow(id, blanks)
+    index.narrow(id, unknowns)
     if index.size() == 200 {
-      for fact in blanks { index.fill_in(fact) }
+      for fact in unknowns { index.fill_in(fact) }
     }
   })
 }
