@@ -1,6 +1,6 @@
 // The part of a ranged set of values that isn't numbers.
 
-import ./listed { keep_only, rule_out }
+import ./listed { Listing, restrict_none_of, restrict_one_of }
 import ./number { number_of }
 
 // Either the listed values, or every value but those.
@@ -33,27 +33,13 @@ pub fn OtherText.has(self, value: Str) -> Bool {
 pub fn OtherText.overlaps(self, other: OtherText) -> Bool {
   claim result == any value: Text? { @allows(value) and other.allows(value) }
 
-  proof witnesses(self)
-  proof witnesses(other)
-  match (self, other) {
-    (:one_of(ours), :one_of(theirs)) => ours.has_any(theirs)
-    (:one_of(listed), :none_of(ruled_out)) => not ruled_out.has_all(listed)
-    (:none_of(ruled_out), :one_of(listed)) => not ruled_out.has_all(listed)
-    (:none_of(_), :none_of(_)) => true
-  }
+  @listing().overlaps(other.listing())
 }
 
 pub fn OtherText.is_within(self, other: OtherText) -> Bool {
   claim result == every value: Text? { not @allows(value) or other.allows(value) }
 
-  proof witnesses(self)
-  proof witnesses(other)
-  match (self, other) {
-    (:one_of(ours), :one_of(theirs)) => theirs.has_all(ours)
-    (:one_of(listed), :none_of(ruled_out)) => not ruled_out.has_any(listed)
-    (:none_of(_), :one_of(_)) => false
-    (:none_of(ours), :none_of(theirs)) => ours.has_all(theirs)
-  }
+  @listing().is_within(other.listing())
 }
 
 pub fn OtherText.restrict(edit self, other: OtherText) {
@@ -63,20 +49,20 @@ pub fn OtherText.restrict(edit self, other: OtherText) {
 
   claim if (old self).names_no_number() and other.names_no_number() { @names_no_number() }
 
+  limit = other.listing()
   match edit self {
-    :one_of(listed) => match other {
-      :one_of(kept) => keep_only(edit listed, kept)
-      :none_of(ruled_out) => rule_out(edit listed, ruled_out)
-    }
-    :none_of(ruled_out) => match other {
-      :one_of(listed) => self = :one_of(listed.difference(ruled_out))
-      :none_of(more) => ruled_out.add_all(more)
+    :one_of(listed) => restrict_one_of(edit listed, limit)
+    :none_of(ruled_out) => if restrict_none_of(edit ruled_out, limit) is some(left) {
+      self = :one_of(left)
     }
   }
 }
 
-// Names the values that can show how two sets differ, so that the prover tries them.
-proof fn witnesses(text: OtherText) {
-  claim text.allows(none) == (text is :none_of(_))
-  claim every name in text.named() { text.allows(name) == (text is :one_of(_)) }
+fn OtherText.listing(self) -> Listing {
+  claim every value: Text? { result.allows(value) == @allows(value) }
+
+  match self {
+    :one_of(listed) => :one_of(listed)
+    :none_of(ruled_out) => :none_of(ruled_out)
+  }
 }

@@ -1,6 +1,6 @@
 // Sets of values, for what a field may hold and for what a query accepts.
 
-import ./listed { keep_only, rule_out }
+import ./listed { Listing, restrict_none_of, restrict_one_of }
 import ./number { number_of, spell }
 import ./range_set { Range, are_forward }
 import ./ranged { Ranged, lies_in }
@@ -94,7 +94,12 @@ pub fn Values.has(self, value: Str) -> Bool {
 pub fn is_unknown(values: Values) -> Bool {
   claim result == every value: Text? { values.allows(value) }
 
-  unknown_values.is_within(values)
+  proof witnesses(values)
+  match values {
+    :one_of(_) => false
+    :none_of(ruled_out) => ruled_out.is_empty()
+    :ranged(ranged) => ranged.lacks_only(Set())
+  }
 }
 
 // Returns the lowest and the highest value, if there are some and all are numbers.
@@ -125,10 +130,7 @@ pub fn Values.overlaps(self, other: Values) -> Bool {
   proof witnesses(self)
   proof witnesses(other)
   match (self, other) {
-    (:one_of(ours), :one_of(theirs)) => ours.has_any(theirs)
-    (:one_of(listed), :none_of(ruled_out)) => not ruled_out.has_all(listed)
-    (:none_of(ruled_out), :one_of(listed)) => not ruled_out.has_all(listed)
-    (:none_of(_), :none_of(_)) => true
+    (:one_of(_) | :none_of(_), :one_of(_) | :none_of(_)) => @listing().overlaps(other.listing())
     (:one_of(listed), :ranged(theirs)) => listed.any(value => theirs.has(value))
     (:none_of(ruled_out), :ranged(theirs)) => not theirs.has_only(ruled_out)
     (:ranged(ours), :ranged(theirs)) => ours.overlaps(theirs)
@@ -143,10 +145,7 @@ pub fn Values.is_within(self, other: Values) -> Bool {
   proof witnesses(self)
   proof witnesses(other)
   match (self, other) {
-    (:one_of(ours), :one_of(theirs)) => theirs.has_all(ours)
-    (:one_of(listed), :none_of(ruled_out)) => not ruled_out.has_any(listed)
-    (:none_of(_), :one_of(_)) => false
-    (:none_of(ours), :none_of(theirs)) => ours.has_all(theirs)
+    (:one_of(_) | :none_of(_), :one_of(_) | :none_of(_)) => @listing().is_within(other.listing())
     (:one_of(listed), :ranged(theirs)) => listed.all(value => theirs.has(value))
     (:none_of(ruled_out), :ranged(theirs)) => theirs.lacks_only(ruled_out)
     (:ranged(ours), :ranged(theirs)) => ours.is_within(theirs)
@@ -160,18 +159,29 @@ pub fn Values.restrict(edit self, other: Values) {
     @allows(value) == ((old self).allows(value) and other.allows(value))
   }
 
+  if self is not :ranged(_) and other is :ranged(theirs) {
+    self = :ranged(common_part(@to_ranged(), theirs))
+    return
+  }
+
   match edit self {
-    :one_of(listed) => match other {
-      :one_of(kept) => keep_only(edit listed, kept)
-      :none_of(ruled_out) => rule_out(edit listed, ruled_out)
-      :ranged(theirs) => self = :ranged(common_part(Ranged.one_of(listed), theirs))
-    }
-    :none_of(ruled_out) => match other {
-      :one_of(listed) => self = :one_of(listed.difference(ruled_out))
-      :none_of(more) => ruled_out.add_all(more)
-      :ranged(theirs) => self = :ranged(common_part(Ranged.none_of(ruled_out), theirs))
+    :one_of(listed) => restrict_one_of(edit listed, other.listing())
+    :none_of(ruled_out) => if restrict_none_of(edit ruled_out, other.listing()) is some(left) {
+      self = :one_of(left)
     }
     :ranged(ours) => ours.restrict(other.to_ranged())
+  }
+}
+
+fn Values.listing(self) -> Listing {
+  proved require self is not :ranged(_)
+
+  claim every value: Text? { result.allows(value) == @allows(value) }
+
+  match self {
+    :one_of(listed) => :one_of(listed)
+    :none_of(ruled_out) => :none_of(ruled_out)
+    :ranged(_) => never
   }
 }
 
