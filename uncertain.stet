@@ -16,6 +16,7 @@ import ./src/postings { Postings }
 import ./src/query as queries { Query }
 import ./src/range_set
 import ./src/ranged
+import ./src/record { Record }
 import ./src/rows { Rows }
 import ./src/values as value_sets { is_unknown }
 
@@ -179,12 +180,11 @@ NoOptionsLeft is Shown {
 
 // Holds records, each under an id that the caller chooses.
 pub type Index {
-  records: Map<Text, Description>,
+  records: Map<Text, Record>,
   rows: Rows,  // The row for each position in `records`.
   postings: Postings,
 }
   claim every _, record in @records { record.has_options() }
-  claim every _, record in @records { record.stores_no_unknown_field() }
   claim @rows.count == @records.size
   claim are_exact(@postings, @records, @rows)
 
@@ -300,11 +300,10 @@ pub fn Index.add(edit self, id: Str, facts: [Condition]) fails DuplicateId | NoO
 
   // Replacing the record could undo a certain match, so that takes a `remove` first.
   if @has(id) { fail DuplicateId { id } }
-  var record = Description.of(facts)
-  if Description.of([]).conflict_with(record) is some(field) { fail NoOptionsLeft { id, field } }
+  known = Description.of(facts)
+  if known.first_empty_field() is some(field) { fail NoOptionsLeft { id, field } }
 
-  // This has to come after that check, since even an unknown field counts as a first mention.
-  record.drop_unknown_fields()
+  record = Record.of(known)
   row = @rows.push()
   @postings.add(row, record)
   proof others_stay_filed(old self, @postings, row)
@@ -620,12 +619,12 @@ pub spec fn Index.is_first_to_block(self, refusal: NoOptionsLeft, fact: Conditio
     and every id: Text { not @blocks(id, fact) or refusal.id <= id }
 }
 
-spec fn would_empty(record: Description, fact: Condition) -> Bool {
+spec fn would_empty(record: Record, fact: Condition) -> Bool {
   record.get(fact.field).allows(none) and not record.get(fact.field).meets(fact.values)
 }
 
 // Whether the field is open, and the fact rules out some of its options but not all.
-spec fn would_narrow(record: Description, fact: Condition) -> Bool {
+spec fn would_narrow(record: Record, fact: Condition) -> Bool {
   options = record.get(fact.field)
   options.allows(none)
     and options.meets(fact.values)
@@ -646,7 +645,7 @@ spec fn Index.is_among(self, id: Text, rows: [Size]) -> Bool {
 
 // The postings have an entry for each listed option and each range of each record, and no
 // others. So they never hide a match.
-spec fn are_exact(postings: Postings, records: Map<Text, Description>, rows: Rows) -> Bool {
+spec fn are_exact(postings: Postings, records: Map<Text, Record>, rows: Rows) -> Bool {
   opaque  // Most proofs about an Index don't need this, and it slows them down.
 
   rows.count == records.size
@@ -656,7 +655,7 @@ spec fn are_exact(postings: Postings, records: Map<Text, Description>, rows: Row
     }
 }
 
-proof fn skipped_is_excluded(postings: Postings, row: Size, record: Description, query: Query) {
+proof fn skipped_is_excluded(postings: Postings, row: Size, record: Record, query: Query) {
   require record.has_options()
   require postings.files_record(row, record)
 
@@ -673,7 +672,7 @@ proof fn skipped_is_excluded(postings: Postings, row: Size, record: Description,
 }
 
 // A query with one condition can only pass or fail on that condition's field.
-proof fn one_field_decides(record: Description, fact: Condition) {
+proof fn one_field_decides(record: Record, fact: Condition) {
   require record.has_options() and record.get(fact.field).allows(none)
 
   claim queries.is_excluded(record, [fact]) == would_empty(record, fact)

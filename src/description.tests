@@ -17,13 +17,8 @@ test "calling a field unknown is the same as leaving it out" {
   expect Description.of([unknown("maker")]).get("maker") == Description.of([]).get("maker")
 }
 
-test "a conflict names the first field with nothing in common" {
-  pot = Description.of([exactly("region", "Attica"), exactly("material", "clay")])
-  other = Description.of([
-    exactly("maker", "Exekias"),
-    exactly("material", "gold"),
-    exactly("region", "Crete"),
-  ])
-  expect pot.conflict_with(other) == "material"
-  expect pot.conflict_with(pot) is none
+test "the first empty field is the first that's mentioned, even as unknown" {
+  facts = [exactly("maker", "Exekias"), unknown("age"), one_of("region", []), one_of("age", [])]
+  expect Description.of(facts).first_empty_field() == "age"
+  expect Description.of(facts[..2]).first_empty_field() is none
 }

@@ -2,6 +2,7 @@ import ../uncertain {
   Condition, Range, at_most, between, exactly, in_ranges, none_of, one_of, outside,
 }
 import ./postings { filed }
+import ./record { Record }
 
 fn candidates_for(query: [Condition]) -> List<Size> {
   var rows = RowSet()
@@ -33,7 +34,7 @@ fn dated_candidates(query: Condition) -> List<Size> {
 
   // The other rows are only there to make a lookup worth its cost.
   for row in 0..100 {
-    postings.add(row, Description.of(dates.get(row) else [exactly("date", "0")]))
+    postings.add(row, Record.of(Description.of(dates.get(row) else [exactly("date", "0")])))
     rows.add(row)
   }
 

@@ -4,6 +4,7 @@
 import ./column { Column }
 import ./description { Description }
 import ./range_set { Range }
+import ./record { Record }
 import ./values { Values, unknown_values, is_unknown }
 
 pub type Postings { internal readonly columns: Map<Text, Column> }
@@ -19,7 +20,7 @@ pub fn Postings.new() -> Postings {
 }
 
 // Files a new row under its record's options.
-pub fn Postings.add(edit self, row: Size, record: Description) {
+pub fn Postings.add(edit self, row: Size, record: Record) {
   proved require @says_nothing_of(row)
 
   claim @files_record(row, record)
@@ -46,10 +47,9 @@ fn Postings.file(edit self, row: Size, field: Str, options: Values) {
 }
 
 // Drops the options that the limits rule out, from a row's record and from its entries.
-pub fn Postings.narrow(edit self, row: Size, edit record: Description, limits: Description) {
-  proved require @files_record(row, record) and record.stores_no_unknown_field()
+pub fn Postings.narrow(edit self, row: Size, edit record: Record, limits: Description) {
+  proved require @files_record(row, record)
 
-  claim record.stores_no_unknown_field()
   claim every field: Text {
     every value: Text? {
       record.get(field).allows(value)
@@ -73,11 +73,10 @@ pub fn Postings.narrow(edit self, row: Size, edit record: Description, limits: D
       }
     }
 
-    invariant @files_record(row, record) and record.stores_no_unknown_field()
+    invariant @files_record(row, record)
     invariant @is_same_except(row, old self)
 
-    if is_unknown(limit) and not record.fields.has(name) { continue }
-    @restrict(row, name, edit record.entry(name), limit)
+    record.narrow(name, limit, options => @restrict(row, name, edit options, limit))
   }
 }
 
@@ -98,7 +97,7 @@ fn Postings.restrict(edit self, row: Size, field: Str, edit options: Values, lim
 }
 
 // Removes all of a row's entries.
-pub fn Postings.remove(edit self, row: Size, record: Description) {
+pub fn Postings.remove(edit self, row: Size, record: Record) {
   proved require @files_record(row, record)
 
   claim @says_nothing_of(row)
@@ -138,7 +137,7 @@ pub spec fn Postings.files(self, row: Size, field: Text, options: Values) -> Boo
     }
 }
 
-pub spec fn Postings.files_record(self, row: Size, record: Description) -> Bool {
+pub spec fn Postings.files_record(self, row: Size, record: Record) -> Bool {
   every field: Text { @files(row, field, record.get(field)) }
 }
 

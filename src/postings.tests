@@ -1,12 +1,12 @@
 import ../uncertain { exactly, none_of, one_of }
 
-fn records() -> List<Description> {
+fn records() -> List<Record> {
   [
     Description.of([exactly("region", "Attica"), exactly("material", "clay")]),
     Description.of([exactly("region", "Crete"), exactly("material", "gold")]),
     Description.of([one_of("region", ["Attica", "Corinth"])]),
     Description.of([none_of("region", ["Crete"]), exactly("material", "gold")]),
-  ]
+  ].map(facts => Record.of(facts))
 }
 
 pub fn filed() -> Postings {

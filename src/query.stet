@@ -2,6 +2,7 @@
 
 import ./condition { Condition, are_in_order, first_mention }
 import ./description { Description }
+import ./record { Record }
 import ./values { Values }
 
 // A possible match holds the fields that would have to be settled, in the query's order.
@@ -40,7 +41,7 @@ pub fn Query.new(conditions: [Condition]) -> Query {
   Query { wanted, conditions: proof_only(conditions), as_ranges: Map() }
 }
 
-pub fn Query.judge(edit self, record: Description) -> Verdict {
+pub fn Query.judge(edit self, record: Record) -> Verdict {
   proved require record.has_options()
 
   claim identical(@conditions, old @conditions) and identical(@wanted, old @wanted)
@@ -106,17 +107,17 @@ fn compare(options: Values, field: Str, wanted: Values, edit as_ranges: Map<Text
 }
 
 // Every option of every field is acceptable.
-pub spec fn is_certain(record: Description, conditions: [Condition]) -> Bool {
+pub spec fn is_certain(record: Record, conditions: [Condition]) -> Bool {
   every field: Text { not record.can_fail(conditions, field) }
 }
 
 // Some field has no acceptable option.
-pub spec fn is_excluded(record: Description, conditions: [Condition]) -> Bool {
+pub spec fn is_excluded(record: Record, conditions: [Condition]) -> Bool {
   any field: Text { not record.can_pass(conditions, field) }
 }
 
 // The list has just the fields that could still go either way, once each.
-pub spec fn are_unsettled(fields: [Text], record: Description, conditions: [Condition]) -> Bool {
+pub spec fn are_unsettled(fields: [Text], record: Record, conditions: [Condition]) -> Bool {
   fields.all_distinct(field => field) and every field: Text {
     fields.has(field) == (record.can_pass(conditions, field) and record.can_fail(conditions, field))
   }

@@ -4,7 +4,7 @@ import ../uncertain { exactly, none_of, one_of, unknown }
 fn judge_pot(conditions: [Condition]) -> Verdict {
   pot = Description.of([one_of("region", ["Attica", "Corinth"]), none_of("material", ["gold"])])
   var query = Query(conditions)
-  query.judge(pot)
+  query.judge(Record.of(pot))
 }
 
 test "a match is certain when every option is acceptable" {

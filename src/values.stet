@@ -52,6 +52,17 @@ internal fn Values.is_open(self) -> Bool {
   }
 }
 
+internal fn Values.is_empty(self) -> Bool {
+  claim result == every value: Text? { not @allows(value) }
+
+  proof witnesses(self)
+  match self {
+    :one_of(listed) => listed.is_empty()
+    :none_of(_) => false
+    :ranged(ranged) => ranged.has_only(Set())
+  }
+}
+
 // Returns the values that the set lists or rules out one by one, and not as part of a range.
 internal fn Values.named(self) -> read Set<Text> {
   match self {
