@@ -474,7 +474,7 @@ fn Index.positions_to_fill(self, fact: Condition) -> List<Size> fails NoOptionsL
     match query.judge(record) {
       :certain => {}
       :possible(_) => positions.push(position)
-      :excluded => blamed = min(id, blamed else id)
+      :excluded(_) => blamed = min(id, blamed else id)
     }
   }
 
@@ -540,7 +540,7 @@ pub fn Index.search(self, conditions: [Condition]) -> Matches {
     match query.judge(@records.value_at(position)) {
       :certain => matches.certain.push(id)
       :possible(unsettled) => matches.possible.push(PossibleMatch { id, unsettled })
-      :excluded => {}
+      :excluded(_) => {}
     }
   }
 

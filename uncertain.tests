@@ -37,7 +37,7 @@ fn search_by_scanning(index: Index, conditions: [Condition]) -> Matches {
     match query.judge(index.records[id]) {
       :certain => matches.certain.push(id)
       :possible(unsettled) => matches.possible.push(PossibleMatch { id, unsettled })
-      :excluded => {}
+      :excluded(_) => {}
     }
   }
 

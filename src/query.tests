@@ -23,12 +23,12 @@ test "a possible match lists just its unsettled fields, in the query's order" {
 }
 
 test "one field with no acceptable option excludes a record" {
-  expect judge_pot([exactly("region", "Attica"), exactly("material", "gold")]) == :excluded
-  expect judge_pot([one_of("maker", [])]) == :excluded
+  expect judge_pot([exactly("region", "Attica"), exactly("material", "gold")]) == :excluded(1)
+  expect judge_pot([one_of("maker", [])]) == :excluded(0)
 }
 
 test "conditions on the same field are judged together" {
-  expect judge_pot([exactly("region", "Attica"), exactly("region", "Corinth")]) == :excluded
+  expect judge_pot([exactly("region", "Attica"), exactly("region", "Corinth")]) == :excluded(0)
   expect judge_pot([exactly("region", "Attica"), none_of("region", ["Corinth"])])
     == :possible(["region"])
 }
