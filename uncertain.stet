@@ -7,6 +7,9 @@ pub module
 
 must not panic
 
+// This file has the public calls and their claims, and these have what's behind them.
+part src/index/changing, src/index/filling, src/index/searching, src/index/terms
+
 import ./src/condition { accepts, are_in_order, first_mention }
 import ./src/description { Description }
 import ./src/number { number_of, spell }
@@ -31,7 +34,8 @@ pub type Ranged = ranged.Ranged
 // those.
 pub type OtherText = other_text.OtherText
 
-// The numbers from `low` to `high`, both included. It's refused if `low` is above `high`.
+// The numbers from `low` to `high`, both included. You can build a backward one, whose `low` is
+// above its `high`, but `in_ranges` and `Ranged.of` refuse it, as does loading a record with one.
 pub type Range = range_set.Range
 
 // Says that the value of `field` is in `values`.
@@ -302,17 +306,7 @@ pub fn Index.add(edit self, id: Str, facts: [Condition]) fails DuplicateId | NoO
   if @has(id) { fail DuplicateId { id } }
   known = Description.of(facts)
   if known.first_empty_field() is some(field) { fail NoOptionsLeft { id, field } }
-
-  record = Record.of(known)
-  row = @rows.push()
-  @postings.add(row, record)
-  proof others_stay_filed(old self, @postings, row)
-  @records[id] = record
-  prove every other in 0..old @records.size {
-    identical(@records.value_at(other), (old @records).value_at(other))
-  }
-
-  prove @postings.files_record(row, @records.value_at(old @records.size))
+  @store(id, Record.of(known))
 }
 
 // Drops the options that the evidence rules out. If that would leave a field with none, it refuses
@@ -359,27 +353,6 @@ pub fn Index.narrow(edit self, id: Str, evidence: [Condition]) fails NoSuchRecor
   @narrow_at(position, limits)
 }
 
-// Narrows the record at this position, once the limits are known to leave it some options.
-fn Index.narrow_at(edit self, position: Size, limits: Description) {
-  proved require position < @records.size
-  proved require every field, values in limits.fields {
-    @records.value_at(position).get(field).meets(values)
-  }
-
-  claim @has_same_ids(old self)
-  claim @records.value_at(position).is_common_part((old @records).value_at(position), limits)
-  claim every other in 0..@records.size {
-    other == position or identical(@records.value_at(other), (old @records).value_at(other))
-  }
-
-  row = @rows.at(position)
-  @postings.narrow(row, edit @records.value_at(position), limits)
-  proof others_stay_filed(old self, @postings, row)
-  prove every other in 0..@records.size {
-    other == position or identical(@records.value_at(other), (old @records).value_at(other))
-  }
-}
-
 // Narrows every record in which the fact's field is still open, which means that it may hold a
 // value that nobody has named. It returns the ids of those that lost an option, in ascending order.
 // If one would have no options left, it refuses, and changes none of them.
@@ -420,66 +393,10 @@ pub fn Index.fill_in(edit self, fact: Condition) -> ignorable List<Text> fails N
   claim if succeeds { result.all_distinct(id => id) and is_ascending(result) }
 
   positions = @positions_to_fill(fact)
-  limits = Description.of([fact])
-  for at, position in positions {
-    invariant @has_same_ids(old self)
-    invariant every other in 0..@records.size {
-      if positions[..at].has(other) {
-        @records.value_at(other).is_common_part((old @records).value_at(other), limits)
-      } else {
-        identical(@records.value_at(other), (old @records).value_at(other))
-      }
-    }
-
-    @narrow_at(position, limits)
-  }
-
+  @narrow_each(positions, Description.of([fact]))
   var ids: List<Text> = positions.map(position => @records.key_at(position))
   ids.sort()
   ids
-}
-
-// Finds the records whose field is open, and has an option that the fact rules out. Of those that
-// would lose every option, it blames the one with the lowest id.
-fn Index.positions_to_fill(self, fact: Condition) -> List<Size> fails NoOptionsLeft {
-  claim succeeds == every id: Text { not @blocks(id, fact) }
-  claim if fails NoOptionsLeft(refusal) { @is_first_to_block(refusal, fact) }
-  claim if succeeds { result.all_distinct(position => position) }
-  claim if succeeds {
-    every position: Size {
-      result.has(position)
-        == (position < @records.size and would_narrow(@records.value_at(position), fact))
-    }
-  }
-
-  var query = Query([fact]), positions = List<Size>(), blamed: Str? = none
-  for position in 0..@records.size {
-    invariant identical(query.conditions, [fact])
-    invariant positions.all_distinct(done => done)
-    invariant every done: Size {
-      positions.has(done) == (done < position and would_narrow(@records.value_at(done), fact))
-    }
-
-    invariant if blamed is some(lowest) { @blocks(lowest, fact) }
-    invariant every done in 0..position {
-      if would_empty(@records.value_at(done), fact) {
-        blamed is some(lowest) and lowest <= @records.key_at(done)
-      }
-    }
-
-    id = @records.key_at(position)
-    record = @records.value_at(position)
-    if not record.is_open(fact.field) { continue }
-    proof one_field_decides(record, fact)
-    match query.judge(record) {
-      :certain => {}
-      :possible(_) => positions.push(position)
-      :excluded(_) => blamed = min(id, blamed else id)
-    }
-  }
-
-  if blamed is some(id) { fail NoOptionsLeft { id, field: fact.field } }
-  positions
 }
 
 // Removes a record, and returns whether there was one. To withdraw evidence, remove the record and
@@ -489,11 +406,7 @@ pub fn Index.remove(edit self, id: Str) -> ignorable Bool {
   claim @is_same_except(id, old self)
 
   position = @records.position(id) else return false
-  row = @rows.at(position)
-  @postings.remove(row, @records.value_at(position))
-  proof others_stay_filed(old self, @postings, row)
-  @rows.swap_remove(position)
-  @records.swap_remove(id)
+  @remove_at(position, id)
   true
 }
 
@@ -511,185 +424,8 @@ pub fn Index.search(self, conditions: [Condition]) -> Matches {
   claim Query.judge.calls.size
     <= candidates(@postings, Query(conditions).wanted, @rows.in_use).list().size
 
-  var query = Query(conditions)
-  rows = candidates(@postings, query.wanted, @rows.in_use).list()
-  var matches = Matches { certain: [], possible: [] }
-  spec asked = query
-  for at, row in rows {
-    invariant identical(query.conditions, conditions)
-    invariant every other: Text {
-      matches.certain.has(other)
-        == (@is_among(other, rows[..at]) and @is_certain(other, conditions))
-    }
-
-    invariant every other: Text {
-      matches.has_possible(other)
-        == (@is_among(other, rows[..at]) and @is_possible(other, conditions))
-    }
-
-    invariant every found in matches.possible {
-      @are_unsettled(found.id, found.unsettled, conditions)
-        and are_in_order(found.unsettled, conditions)
-    }
-
-    invariant matches.certain.all_distinct(other => other)
-      and matches.possible.all_distinct(found => found.id)
-
-    position = @rows.position_of(row)
-    id = @records.key_at(position)
-    match query.judge(@records.value_at(position)) {
-      :certain => matches.certain.push(id)
-      :possible(unsettled) => matches.possible.push(PossibleMatch { id, unsettled })
-      :excluded(_) => {}
-    }
-  }
-
-  // A record that the postings skipped isn't a match.
-  prove every id, record in @records {
-    @is_among(id, rows)
-      or (queries.is_excluded(record, conditions) and not queries.is_certain(record, conditions))
-  } by {
-    skipped_is_excluded(@postings, @rows.at(@records.position(id) else never), record, asked)
-  }
-
+  var matches = @judge_candidates(conditions)
   matches.certain.sort()
   matches.possible.sort_by(found => found.id[..])
   matches
-}
-
-// The claims above are written in terms of these definitions, which are never compiled.
-
-pub spec fn Matches.has_possible(self, id: Text) -> Bool {
-  any found in @possible { found.id == id }
-}
-
-pub spec fn is_ascending(ids: [Text]) -> Bool {
-  every at in 1..ids.size { ids[at - 1] <= ids[at] }
-}
-
-pub spec fn Index.is_certain(self, id: Text, conditions: [Condition]) -> Bool {
-  @records.get(id) is some(record) and queries.is_certain(record, conditions)
-}
-
-pub spec fn Index.is_possible(self, id: Text, conditions: [Condition]) -> Bool {
-  @records.get(id) is some(record)
-    and not queries.is_certain(record, conditions)
-    and not queries.is_excluded(record, conditions)
-}
-
-pub spec fn Index.are_unsettled(self, id: Text, fields: [Text], conditions: [Condition]) -> Bool {
-  @records.get(id) is some(record) and queries.are_unsettled(fields, record, conditions)
-}
-
-// Whether the record exists, and its field may hold this value.
-pub spec fn Index.allows(self, id: Text, field: Text, value: Text?) -> Bool {
-  @records.get(id) is some(record) and record.get(field).allows(value)
-}
-
-// Whether the record exists, and its field has an option that the conditions accept.
-pub spec fn Index.can_pass(self, id: Text, conditions: [Condition], field: Text) -> Bool {
-  any value: Text? {
-    @allows(id, field, value) and accepts(conditions, field, value)
-  }
-}
-
-// Whether the two indexes have the same records, apart from this one.
-pub spec fn Index.is_same_except(self, id: Text, before: Index) -> Bool {
-  every other: Text {
-    other == id or identical(@records.get(other), before.records.get(other))
-  }
-}
-
-// Whether the record's field has the options that it had before.
-pub spec fn Index.has_same_options(self, id: Text, field: Text, before: Index) -> Bool {
-  every value: Text? { @allows(id, field, value) == before.allows(id, field, value) }
-}
-
-// Whether the record exists, and its field may hold a value that nobody has named.
-pub spec fn Index.is_open(self, id: Text, field: Text) -> Bool { @allows(id, field, none) }
-
-// Whether the record has the fact's field open, but has ruled out all that the fact allows.
-pub spec fn Index.blocks(self, id: Text, fact: Condition) -> Bool {
-  @records.get(id) is some(record) and would_empty(record, fact)
-}
-
-pub spec fn Index.is_first_to_block(self, refusal: NoOptionsLeft, fact: Condition) -> Bool {
-  refusal.field == fact.field
-    and @blocks(refusal.id, fact)
-    and every id: Text { not @blocks(id, fact) or refusal.id <= id }
-}
-
-spec fn would_empty(record: Record, fact: Condition) -> Bool {
-  record.get(fact.field).allows(none) and not record.get(fact.field).meets(fact.values)
-}
-
-// Whether the field is open, and the fact rules out some of its options but not all.
-spec fn would_narrow(record: Record, fact: Condition) -> Bool {
-  options = record.get(fact.field)
-  options.allows(none)
-    and options.meets(fact.values)
-    and any value: Text? { options.allows(value) and not fact.values.allows(value) }
-}
-
-// Whether each id is at the position that it had before.
-spec fn Index.has_same_ids(self, before: Index) -> Bool {
-  @records.size == before.records.size and every position in 0..@records.size {
-    @records.key_at(position) == before.records.key_at(position)
-  }
-}
-
-// Whether the record is in one of these rows.
-spec fn Index.is_among(self, id: Text, rows: [Size]) -> Bool {
-  @records.position(id) is some(position) and rows.has(@rows.at(position))
-}
-
-// The postings have an entry for each listed option and each range of each record, and no
-// others. So they never hide a match.
-spec fn are_exact(postings: Postings, records: Map<Text, Record>, rows: Rows) -> Bool {
-  opaque  // Most proofs about an Index don't need this, and it slows them down.
-
-  rows.count == records.size
-    and (every row: Size { rows.in_use.has(row) or postings.says_nothing_of(row) })
-    and every position in 0..records.size {
-      postings.files_record(rows.at(position), records.value_at(position))
-    }
-}
-
-proof fn skipped_is_excluded(postings: Postings, row: Size, record: Record, query: Query) {
-  require record.has_options()
-  require postings.files_record(row, record)
-
-  claim if postings.excludes(row, query.wanted) {
-    queries.is_excluded(record, query.conditions)
-      and not queries.is_certain(record, query.conditions)
-  }
-
-  prove every field, acceptable in query.wanted.fields {
-    if postings.misses(row, field, acceptable) {
-      not record.can_pass(query.conditions, field) and record.can_fail(query.conditions, field)
-    }
-  }
-}
-
-// A query with one condition can only pass or fail on that condition's field.
-proof fn one_field_decides(record: Record, fact: Condition) {
-  require record.has_options() and record.get(fact.field).allows(none)
-
-  claim queries.is_excluded(record, [fact]) == would_empty(record, fact)
-  claim queries.is_certain(record, [fact])
-    != (would_narrow(record, fact) or would_empty(record, fact))
-}
-
-// No two records share a row, so a change to one row's entries leaves all the others right.
-proof fn others_stay_filed(before: Index, postings: Postings, changed: Size) {
-  require postings.is_same_except(changed, before.postings)
-
-  claim every position in 0..before.records.size {
-    (before.rows.in_use.has(changed) and position == before.rows.position_of(changed))
-      or postings.files_record(before.rows.at(position), before.records.value_at(position))
-  }
-
-  claim every row: Size {
-    row == changed or before.rows.in_use.has(row) or postings.says_nothing_of(row)
-  }
 }
