@@ -25,14 +25,7 @@ pub fn search_around_narrowing(
     index.narrow(piece.id, piece.conditions) catch _ { continue }
   }
 
-  // A record matches just when each field can pass, and a field that can now could before.
-  prove every id: Text {
-    is_match(old index, id, query) or not is_match(index, id, query)
-  } by {
-    match_can_pass(old index, id, query)
-    match_can_pass(index, id, query)
-  }
-
+  proof narrowing_revives_nothing(index, old index, query)
   (before, index.search(query))
 }
 
@@ -50,14 +43,7 @@ pub fn search_around_filling_in(
 
   before = index.search(query)
   _ = index.fill_in(fact) catch _ {}
-  prove is_narrower(index, old index)
-  prove every id: Text {
-    is_match(old index, id, query) or not is_match(index, id, query)
-  } by {
-    match_can_pass(old index, id, query)
-    match_can_pass(index, id, query)
-  }
-
+  proof narrowing_revives_nothing(index, old index, query)
   (before, index.search(query))
 }
 
@@ -260,6 +246,18 @@ spec fn is_narrower(after: Index, before: Index) -> Bool {
 
 spec fn is_match(index: Index, id: Text, query: [Condition]) -> Bool {
   index.is_certain(id, query) or index.is_possible(id, query)
+}
+
+proof fn narrowing_revives_nothing(after: Index, before: Index, query: [Condition]) {
+  require is_narrower(after, before)
+
+  // A record matches just when each field can pass, and a field that can now could before.
+  claim every id: Text {
+    is_match(before, id, query) or not is_match(after, id, query)
+  } by {
+    match_can_pass(before, id, query)
+    match_can_pass(after, id, query)
+  }
 }
 
 proof fn match_can_pass(index: Index, id: Text, query: [Condition]) {
