@@ -189,6 +189,7 @@ pub type Index {
   postings: Postings,
 }
   claim every _, record in @records { record.has_options() }
+  claim every _, record in @records { record.stores_no_unknown_field() }
   claim @rows.count == @records.size
   claim are_exact(@postings, @records, @rows)
 
@@ -394,6 +395,12 @@ pub fn Index.fill_in(edit self, fact: Condition) -> ignorable List<Text> fails N
 
   positions = @positions_to_fill(fact)
   @narrow_each(positions, Description.of([fact]))
+
+  // Without this step, proving that each id's record changed takes a long search.
+  prove every position in positions {
+    not @has_same_options(@records.key_at(position), fact.field, old self)
+  }
+
   var ids: List<Text> = positions.map(position => @records.key_at(position))
   ids.sort()
   ids

@@ -48,8 +48,9 @@ fn Postings.file(edit self, row: Size, field: Str, options: Values) {
 
 // Drops the options that the limits rule out, from a row's record and from its entries.
 pub fn Postings.narrow(edit self, row: Size, edit record: Record, limits: Description) {
-  proved require @files_record(row, record)
+  proved require @files_record(row, record) and record.stores_no_unknown_field()
 
+  claim record.stores_no_unknown_field()
   claim every field: Text {
     every value: Text? {
       record.get(field).allows(value)
@@ -73,10 +74,12 @@ pub fn Postings.narrow(edit self, row: Size, edit record: Record, limits: Descri
       }
     }
 
-    invariant @files_record(row, record)
+    invariant @files_record(row, record) and record.stores_no_unknown_field()
     invariant @is_same_except(row, old self)
 
-    record.narrow(name, limit, options => @restrict(row, name, edit options, limit))
+    if edit record.options_to_restrict(name, limit) is some(options) {
+      @restrict(row, name, edit options, limit)
+    }
   }
 }
 

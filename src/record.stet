@@ -4,11 +4,12 @@ import ./condition { Condition, accepts }
 import ./description { Description }
 import ./values { Values, is_unknown, unknown_values }
 
+// An unknown field has no entry, so it takes no memory. Only `of` and `options_to_restrict` make
+// entries.
 pub type Record { pub readonly fields: Map<Text, Values> }
-  // An unknown field has no entry, so it takes no memory.
-  claim every _, options in @fields { not is_unknown(options) }
 
 pub fn Record.of(take facts: Description) -> Record {
+  claim result.stores_no_unknown_field()
   claim every field: Text {
     every value: Text? {
       result.get(field).allows(value) == (old facts).get(field).allows(value)
@@ -45,11 +46,16 @@ pub fn Record.conflict_with(self, limits: Description) -> Str? {
   none
 }
 
-// Has `restrict` apply the limit to a field's options, in place. An unknown field gets its entry
-// here, with the first limit that rules something out.
-pub fn Record.narrow(edit self, field: Str, limit: Values, restrict: fn(edit Values)) {
+// Returns the options that the caller is about to restrict by this limit. An unknown field gets its
+// entry with the first limit that rules something out, and until then there's nothing to restrict.
+pub fn Record.options_to_restrict(edit self, field: Str, limit: Values) -> edit Values? {
   stays_unknown = is_unknown(limit) and not @fields.has(field)
-  if not stays_unknown { restrict(edit @fields.get_or_insert(field, unknown_values)) }
+  if stays_unknown { return none }
+  @fields.get_or_insert(field, unknown_values)
+}
+
+pub spec fn Record.stores_no_unknown_field(self) -> Bool {
+  every _, options in @fields { not is_unknown(options) }
 }
 
 // Whether each field has just the values that it has in both of these.

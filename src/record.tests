@@ -14,10 +14,13 @@ test "a conflict names the first field with nothing in common" {
 
 test "a field has no entry until something is ruled out of it" {
   var pot = Record.of(Description.of([unknown("maker")]))
-  pot.narrow("maker", unknown_values, options => options.restrict(unknown_values))
+  if edit pot.options_to_restrict("maker", unknown_values) is some(options) {
+    options.restrict(unknown_values)
+  }
+
   expect pot.fields.is_empty()
 
   limit = none_of("maker", ["Exekias"]).values
-  pot.narrow("maker", limit, options => options.restrict(limit))
+  if edit pot.options_to_restrict("maker", limit) is some(options) { options.restrict(limit) }
   expect pot.get("maker") == limit
 }

@@ -4,7 +4,7 @@ part of uncertain
 
 // Stores a record under a new id.
 fn Index.store(edit self, id: Str, take record: Record) {
-  proved require not @has(id) and record.has_options()
+  proved require not @has(id) and record.has_options() and record.stores_no_unknown_field()
 
   claim identical(@records.get(id), old record)
   claim @is_same_except(id, old self)
