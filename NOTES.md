@@ -19,12 +19,9 @@
 
 ## Other rules that a user would notice
 - An unknown field may hold any text, not only numbers. No list or range of acceptable values makes it a certain match, and ruling values out never leaves it empty.
-- Fields and vocabularies aren't declared, so a misspelled field isn't refused. In a query it shows up as an unsettled field of each match, and evidence about it leaves the intended field as it was.
-- Any text can be an id, a field or a value. An empty value is a value like any other, and doesn't mean unknown.
 - A query with no conditions matches every record for certain. One that accepts no value for some field matches nothing, and isn't refused.
 - A backward range is refused ahead of any other refusal. Loading one fails with the format's own error, which gives the range's place in the saved record.
 - If the id is taken (for `add`) or missing (for `narrow`), the refusal says that, even if a field would be left empty too.
-- Every `Range` has its ends in quotes in JSON, however small they are, and even if it came from `bounds` or `ranges()`.
 - Once a range has touched a field, even its listed numbers read back as ranges, and even if only one is left. Ranges that leave a field unknown don't count.
 - The values in a set that `options` or `get` returns are in no particular order, and nor are a record's fields.
 - Filling in an empty list of values or ranges returns no ids if no record has the field open.
