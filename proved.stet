@@ -25,7 +25,7 @@ pub fn search_around_narrowing(
     index.narrow(piece.id, piece.conditions) catch _ { continue }
   }
 
-  proof narrowing_revives_nothing(index, old index, query)
+  proof decided_stays_decided(index, old index, query)
   (before, index.search(query))
 }
 
@@ -43,7 +43,7 @@ pub fn search_around_filling_in(
 
   before = index.search(query)
   _ = index.fill_in(fact) catch _ {}
-  proof narrowing_revives_nothing(index, old index, query)
+  proof decided_stays_decided(index, old index, query)
   (before, index.search(query))
 }
 
@@ -248,8 +248,12 @@ spec fn is_match(index: Index, id: Text, query: [Condition]) -> Bool {
   index.is_certain(id, query) or index.is_possible(id, query)
 }
 
-proof fn narrowing_revives_nothing(after: Index, before: Index, query: [Condition]) {
+proof fn decided_stays_decided(after: Index, before: Index, query: [Condition]) {
   require is_narrower(after, before)
+
+  claim every id: Text {
+    not before.is_certain(id, query) or after.is_certain(id, query)
+  }
 
   // A record matches just when each field can pass, and a field that can now could before.
   claim every id: Text {
