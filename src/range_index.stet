@@ -107,6 +107,7 @@ pub fn RangeIndex.rows_meeting(self, numbers: RangeSet, edit budget: Budget) -> 
     leaving.append(@rows_leaving(next, edit budget))
   }
 
+  // The first loop found the ranges whose pivots are among the numbers.
   prove every row: Size {
     inside.has(row) == any range: Range { @has(row, range) and numbers.has(pivot_of(range)) }
   }
@@ -176,6 +177,7 @@ fn RangeIndex.rows_leaving(self, gap: Range, edit budget: Budget) -> List<Size> 
     shares_pivot(range, gap.low)
   }
 
+  // The same goes for its high end.
   prove every range: Range {
     if range.low <= gap.high < range.high { pivot_of(range) == middle(gap.high, level_of(range)) }
   } by {

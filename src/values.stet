@@ -138,8 +138,6 @@ pub fn bounds(values: Values) -> Range? {
 pub fn Values.overlaps(self, other: Values) -> Bool {
   claim result == any value: Text? { @allows(value) and other.allows(value) }
 
-  proof witnesses(self)
-  proof witnesses(other)
   match (self, other) {
     (:one_of(_) | :none_of(_), :one_of(_) | :none_of(_)) => @listing().overlaps(other.listing())
     (:one_of(listed), :ranged(theirs)) => listed.any(value => theirs.has(value))
@@ -153,8 +151,6 @@ pub fn Values.overlaps(self, other: Values) -> Bool {
 pub fn Values.is_within(self, other: Values) -> Bool {
   claim result == every value: Text? { not @allows(value) or other.allows(value) }
 
-  proof witnesses(self)
-  proof witnesses(other)
   match (self, other) {
     (:one_of(_) | :none_of(_), :one_of(_) | :none_of(_)) => @listing().is_within(other.listing())
     (:one_of(listed), :ranged(theirs)) => listed.all(value => theirs.has(value))
